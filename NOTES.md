@@ -1,0 +1,22 @@
+# Notes
+
+## Open questions about the spec
+- **Is a fish at the very end of a slot inside it?** Here it is, since that's the safe side: a slot
+  of 20-24 protects fish of 20 and of 24. Where the ends are legal, write 20.001-23.999.
+- **When does a day end?** Here, when the angler says so. The clock isn't used, so a catch can be
+  typed in after midnight.
+- **May the rules change during a trip?** Here one set of rules covers the whole trip.
+
+## What must always hold
+1. I'm never over a daily or possession limit, for a species or for a group, after any line.
+2. A fish inside a protected slot is never logged as kept.
+3. A line that's refused changes nothing in my ledger.
+4. What I have in possession is what I kept, less what I ate or gave away, and is never below zero.
+5. A fish that I may keep is never refused, and I'm never told that I have more room than I do.
+6. A line that was accepted is still in my ledger tomorrow.
+
+## Other rules
+- Eating a fish or giving it away makes room in possession, but not in the day's bag.
+- A released fish counts toward nothing, whatever its length.
+- A species that the rules don't name is refused, even if it was released, so that a misspelling
+  can't get around a limit.
