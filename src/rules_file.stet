@@ -1,0 +1,106 @@
+// Reads the rules file, which has a line for each species and each group:
+//
+//     species walleye: daily 4, possession 8, slot 19.5-28
+//     group walleye and sauger = walleye + sauger: daily 6, possession 12
+import ./rules { Limit, Rule, Slot }
+import ./words { parse_length, parse_name }
+
+pub type Mistake = in_line(number: Int, reason: Text) | no_species
+
+type BadLine { reason: Text }
+
+pub fn parse(text: Str) -> List<Rule> {
+  var rules = List<Rule>()
+  for index, line in text.trim_prefix("\u{feff}").lines() {
+    (content, _comment) = line.cut('#')
+    if content.is_blank() { continue }
+    rule = parse_rule(parse_name(content), rules) catch e {
+      fail Mistake.in_line(index + 1, e.reason)
+    }
+
+    rules.push(rule)
+  }
+
+  if rules.is_empty() { fail Mistake.no_species }
+  rules
+}
+
+fn parse_rule(line: Str, above: [Rule]) -> Rule {
+  (heading, terms) = line.cut(':')
+  var rule = match heading.cut(' ') {
+    ("species", some(name)) => Rule { name: checked_name(name), scope: :species([]) }
+    ("group", some(group)) => parse_group(group, above)
+    else => fail BadLine { reason: "expected 'species NAME: …' or 'group NAME = A + B: …'" }
+  }
+
+  if above.any(other => other.name == rule.name) {
+    fail BadLine { reason: "'{rule.name}' already has a rule" }
+  }
+
+  // The colon is required, or "species pike daily 3" would name a species that has no limit.
+  listed = terms else fail BadLine { reason: "expected a colon, and then the limits or 'no limit'" }
+  if listed.trim() != "no limit" {
+    for term in listed.split(',') { add_term(edit rule, term.trim()) }
+  }
+
+  rule
+}
+
+fn checked_name(text: Str) -> Text {
+  name = parse_name(text)
+  if name.is_empty() { fail BadLine { reason: "a name is missing" } }
+  if name.char_list().any(char => char is '=' | '+' or char.is_unsafe_to_print()) {
+    fail BadLine { reason: "a name can't contain =, + or a control character" }
+  }
+
+  name
+}
+
+fn parse_group(text: Str, above: [Rule]) -> Rule {
+  (name, some(listed)) = text.cut('=') else fail BadLine { reason: "expected 'group NAME = A + B'" }
+  var members = List<Text>()
+  for written in listed.split('+') {
+    member = checked_name(written)
+    if not above.any(rule => rule.is_species(member)) {
+      fail BadLine { reason: "'{member}' isn't a species on an earlier line" }
+    }
+
+    if members.has(member) { fail BadLine { reason: "'{member}' is listed twice" } }
+    members.push(member)
+  }
+
+  Rule { name: checked_name(name), scope: :group(members) }
+}
+
+fn add_term(edit rule: Rule, term: Str) {
+  match term.cut(' ') {
+    ("daily", some(number)) => set_limit(edit rule.daily, "daily", number)
+    ("possession", some(number)) => set_limit(edit rule.possession, "possession", number)
+    ("slot", some(range)) => match edit rule.scope {
+      :species(slots) => slots.push(parse_slot(range))
+      :group(_) => fail BadLine { reason: "a slot belongs on a species, not on a group" }
+    }
+    else => fail BadLine {
+      reason: "expected 'daily N', 'possession N' or 'slot A-B', not '{term}'",
+    }
+  }
+}
+
+fn set_limit(edit limit: Limit?, kind: Str, text: Str) {
+  if limit is not none { fail BadLine { reason: "the {kind} limit is given twice" } }
+  limit = parse_limit(text) else fail BadLine { reason: "'{text}' isn't a number of fish" }
+}
+
+fn parse_limit(text: Str) -> Limit? { Limit.of(try text.to_int()) }
+
+fn parse_slot(range: Str) -> Slot {
+  (low, high) = range.cut('-')
+  if parse_length(low.trim()) is some(shortest)
+      and high is some(text)
+      and parse_length(text.trim()) is some(longest)
+      and 0 <= shortest <= longest {
+    return Slot { shortest, longest }
+  }
+
+  fail BadLine { reason: "'{range}' isn't a slot, such as 19.5-28, with the shorter length first" }
+}

@@ -1,0 +1,17 @@
+// The names and numbers that the rules file and the angler's lines have in common.
+import unicode
+import ./rules { Length }
+
+// Returns the one spelling of a name that's stored and compared: in lower case, with single spaces.
+pub fn parse_name(text: Str) -> Text { unicode.name_key(text).words().list().join(" ") }
+
+// Accepts only digits and a point, so that a slip such as 1e2 isn't read as a length.
+pub fn parse_length(text: Str) -> Length? {
+  if not text.bytes.all(byte => byte.is_digit() or byte == '.') { return none }
+  Length.read(text)
+}
+
+expect parse_name("  Lake \t TROUT ") == "lake trout"
+expect parse_name("DORÉ") == parse_name("dore\u{301}")
+expect parse_length("17.125") == 17.125
+expect parse_length(each("", ".", "-3", "1e2", "17in", "1.2.3", "17.0625")) is none
