@@ -1,0 +1,22 @@
+// What a line of the ledger records.
+import ./rules { Length }
+
+pub type FishCount = Int where it >= 1
+
+pub type Fate = kept | released
+pub type Disposal = ate | gave
+
+pub data Fish { species: Text, length: Length, fate: Fate } where length > 0
+
+// Fish that have left the cooler.
+pub data Removal { species: Text, count: FishCount, disposal: Disposal }
+
+pub type Entry = caught(Fish) | removed(Removal) | next_day
+
+pub fn Entry.species(self) -> Str? {
+  match self {
+    :caught(fish) => fish.species
+    :removed(removal) => removal.species
+    :next_day => none
+  }
+}

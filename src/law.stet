@@ -1,0 +1,96 @@
+// What it means for a trip to obey the rules, in the terms that the ledger's claims use. This is
+// worked out from the entries alone, and deliberately shares no code with the ledger.
+import ./entry { Entry }
+import ./rules { Rule }
+
+pub spec fn applies(rule: Rule, species: Str) -> Bool {
+  match rule.scope {
+    :species(_) => species == rule.name
+    :group(members) => any member in members { member == species }
+  }
+}
+
+// The fish that one entry keeps, and those that it eats or gives away, of those under the rule.
+pub spec fn kept(entry: Entry, rule: Rule) -> Int {
+  if entry is :caught(fish) and fish.fate is :kept and applies(rule, fish.species) { 1 } else { 0 }
+}
+
+pub spec fn removed(entry: Entry, rule: Rule) -> Int {
+  if entry is :removed(removal) and applies(rule, removal.species) { removal.count } else { 0 }
+}
+
+pub spec fn kept_today(entries: [Entry], rule: Rule) -> Int {
+  claim result >= 0
+
+  last = entries.last() else return 0
+  if last is :next_day {
+    0
+  } else {
+    kept_today(entries[..entries.size - 1], rule) + kept(last, rule)
+  }
+}
+
+pub spec fn in_possession(entries: [Entry], rule: Rule) -> Int {
+  entries.sum(entry => kept(entry, rule)) - entries.sum(entry => removed(entry, rule))
+}
+
+pub spec fn keeps_protected_fish(entry: Entry, rule: Rule) -> Bool {
+  entry is :caught(fish)
+    and fish.fate is :kept
+    and fish.species == rule.name
+    and rule.scope is :species(slots)
+    and any slot in slots { slot.shortest <= fish.length and fish.length <= slot.longest }
+}
+
+pub spec fn is_within_limits(entries: [Entry], rule: Rule) -> Bool {
+  (if rule.daily is some(limit) { kept_today(entries, rule) <= limit })
+    and (if rule.possession is some(limit) { in_possession(entries, rule) <= limit })
+    and in_possession(entries, rule) >= 0
+}
+
+// The rule has held after every entry of the trip, and not only after the last.
+pub spec fn is_obeyed(entries: [Entry], rule: Rule) -> Bool {
+  last = entries.last() else return true
+  is_obeyed(entries[..entries.size - 1], rule)
+    and is_within_limits(entries, rule)
+    and not keeps_protected_fish(last, rule)
+}
+
+// Whether this is the rule for the very species that the entry is about.
+pub spec fn names_species(rule: Rule, entry: Entry) -> Bool {
+  rule.scope is :species(_) and match entry {
+    :caught(fish) => fish.species == rule.name
+    :removed(removal) => removal.species == rule.name
+    :next_day => false
+  }
+}
+
+// What a warden would look for: no protected fish anywhere in the trip, and at no moment more fish
+// than are allowed, or more gone than were kept.
+pub proof fn passes_inspection(entries: [Entry], rule: Rule) {
+  require is_obeyed(entries, rule)
+  claim every entry in entries { not keeps_protected_fish(entry, rule) }
+  claim every end in 0..=entries.size { is_within_limits(entries[..end], rule) }
+
+  if entries.size > 0 { passes_inspection(entries[..entries.size - 1], rule) }
+}
+
+// However a day is sliced, and whatever is eaten during it, no more than the bag is kept in it.
+pub proof fn no_day_is_over_the_bag(entries: [Entry], rule: Rule, start: Int, end: Int) {
+  require is_obeyed(entries, rule), 0 <= start <= end <= entries.size
+  require every i in start..end { entries[i] is not :next_day }
+  claim if rule.daily is some(limit) {
+    entries[start..end].sum(entry => kept(entry, rule)) <= limit
+  }
+
+  passes_inspection(entries, rule)
+  today_counts_the_stretch(entries, rule, start, end)
+}
+
+proof fn today_counts_the_stretch(entries: [Entry], rule: Rule, start: Int, end: Int) {
+  require 0 <= start <= end <= entries.size
+  require every i in start..end { entries[i] is not :next_day }
+  claim entries[start..end].sum(entry => kept(entry, rule)) <= kept_today(entries[..end], rule)
+
+  if start < end { today_counts_the_stretch(entries, rule, start, end - 1) }
+}

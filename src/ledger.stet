@@ -1,0 +1,115 @@
+// The trip's entries, and the decision to accept or refuse one.
+import ./entry { Entry }
+import ./law
+import ./rules { Length, Rule, Slot }
+
+// How many fish count toward one rule.
+pub data Tally { rule: Rule, today: Int = 0, held: Int = 0 }
+
+spec fn Tally.adds_up(self, entries: [Entry]) -> Bool {
+  @today == law.kept_today(entries, @rule) and @held == law.in_possession(entries, @rule)
+}
+
+pub type Refusal =
+  | unknown_species(species: Text)
+  | in_slot(species: Text, Slot)
+  | daily_limit(name: Text, limit: Int)
+  | possession_limit(name: Text, limit: Int)
+  | too_few_held(species: Text, held: Int)
+
+pub type Ledger { pub readonly entries: List<Entry>, pub readonly tallies: List<Tally> }
+  // The running counts are what the entries add up to.
+  claim every tally in @tallies { tally.adds_up(@entries) }
+  claim every tally in @tallies { law.is_obeyed(@entries, tally.rule) }
+
+pub fn Ledger.new(rules: [Rule]) -> Ledger {
+  claim result.entries.is_empty() and result.has_rules(rules)
+
+  Ledger { entries: [], tallies: rules.map(rule => Tally { rule }) }
+}
+
+pub spec fn Ledger.has_rules(self, rules: [Rule]) -> Bool {
+  @tallies.size == rules.size and every i in 0..rules.size { @tallies[i].rule == rules[i] }
+}
+
+spec fn Ledger.allows(self, entry: Entry) -> Bool {
+  (entry is :next_day or any tally in @tallies { law.names_species(tally.rule, entry) })
+    and every tally in @tallies { law.is_obeyed(@entries + [entry], tally.rule) }
+}
+
+// Adds the entry, or fails with a Refusal.
+pub fn Ledger.record(edit self, entry: Entry) {
+  claim if fails { identical(self, old self) } else { @entries == old @entries + [entry] }
+
+  // Nothing lawful is refused.
+  claim succeeds == (old self).allows(entry)
+  claim @tallies.size == old @tallies.size
+  claim every i in 0..@tallies.size { @tallies[i].rule == (old @tallies)[i].rule }
+
+  if @refusal(entry) is some(refusal) { fail refusal }
+  for edit tally in @tallies { tally.count(entry) }
+  @entries.push(entry)
+}
+
+fn Ledger.refusal(self, entry: Entry) -> Refusal? {
+  claim (result is none) == @allows(entry)
+
+  prove every tally in @tallies {
+    (tally.refusal(entry) is none) == law.is_obeyed(@entries + [entry], tally.rule)
+  } by {
+    refusal_follows_law(tally, @entries, entry)
+  }
+
+  species = try entry.species()
+  if not @knows(species) { return :unknown_species(species) }
+  for tally in @tallies {
+    if tally.refusal(entry) is some(refusal) { return refusal }
+  }
+
+  none
+}
+
+pub fn Ledger.knows(self, species: Str) -> Bool {
+  @tallies.any(tally => tally.rule.is_species(species))
+}
+
+fn Tally.refusal(self, entry: Entry) -> Refusal? {
+  match entry {
+    :caught(fish) if fish.fate is :kept and @rule.covers(fish.species) =>
+      @refusal_to_keep(fish.length)
+    :removed(removal) if @rule.covers(removal.species) and removal.count > @held =>
+      :too_few_held(@rule.name, @held)
+    :caught(_) | :removed(_) | :next_day => none
+  }
+}
+
+fn Tally.refusal_to_keep(self, length: Length) -> Refusal? {
+  if @rule.scope is :species(slots) {
+    for slot in slots {
+      if slot.shortest <= length <= slot.longest { return :in_slot(@rule.name, slot) }
+    }
+  }
+
+  if @rule.daily is some(limit) and @today >= limit { return :daily_limit(@rule.name, limit) }
+  if @rule.possession is some(limit) and @held >= limit {
+    return :possession_limit(@rule.name, limit)
+  }
+
+  none
+}
+
+fn Tally.count(edit self, entry: Entry) {
+  match entry {
+    :caught(fish) => if fish.fate is :kept and @rule.covers(fish.species) {
+      @today += 1
+      @held += 1
+    }
+    :removed(removal) => if @rule.covers(removal.species) { @held -= removal.count }
+    :next_day => @today = 0
+  }
+}
+
+proof fn refusal_follows_law(tally: Tally, entries: [Entry], entry: Entry) {
+  require tally.adds_up(entries), law.is_obeyed(entries, tally.rule)
+  claim (tally.refusal(entry) is none) == law.is_obeyed(entries + [entry], tally.rule)
+}

@@ -1,0 +1,65 @@
+import ./entry { Fish, FishCount, Removal }
+import ./rules_file
+
+const season = """
+  species walleye: daily 2, possession 3, slot 19.5-28
+  species sauger: daily 3, possession 6
+  group both = walleye + sauger: daily 3, possession 5
+  species sturgeon: daily 0
+  species carp: no limit
+  """
+
+fn keep(species: Str, length: Length = 15) -> Entry {
+  :caught(Fish { species, length, fate: :kept })
+}
+
+fn release(species: Str) -> Entry { :caught(Fish { species, length: 22, fate: :released }) }
+
+fn eat(count: FishCount, species: Str) -> Entry {
+  :removed(Removal { species, count, disposal: :ate })
+}
+
+fn ledger_with(entries: [Entry]) -> Ledger {
+  var ledger = Ledger.new(rules_file.parse(season))
+  for entry in entries { ledger.record(entry) }
+  ledger
+}
+
+test "the daily limit holds until the next day, even if the fish are eaten" {
+  var ledger = ledger_with([keep("walleye"), keep("walleye"), eat(2, "walleye")])
+  expect ledger.record(keep("walleye")) fails :daily_limit("walleye", 2)
+  ledger.record(release("walleye"))
+  ledger.record(:next_day)
+  ledger.record(keep("walleye"))
+}
+
+test "possession counts the fish of earlier days, until they're eaten" {
+  var ledger = ledger_with([keep("walleye"), keep("walleye"), :next_day, keep("walleye")])
+  expect ledger.record(keep("walleye")) fails :possession_limit("walleye", 3)
+  ledger.record(eat(1, "walleye"))
+  ledger.record(keep("walleye"))
+}
+
+test "a group's limits cover its species together, and no others" {
+  var ledger = ledger_with([keep("walleye"), keep("sauger"), keep("sauger"), keep("carp")])
+  expect ledger.record(keep(each("walleye", "sauger"))) fails :daily_limit("both", 3)
+  for entry in [Entry.next_day, keep("sauger"), keep("sauger")] { ledger.record(entry) }
+  expect ledger.record(keep("walleye")) fails :possession_limit("both", 5)
+}
+
+test "a slot includes both of its ends" {
+  var ledger = ledger_with([])
+  slot = Slot { shortest: 19.5, longest: 28 }
+  expect ledger.record(keep("walleye", each(19.5, 22, 28))) fails :in_slot("walleye", slot)
+  ledger.record(keep("walleye", each(19.499, 28.001)))
+  ledger.record(keep("sauger", 22))
+}
+
+test "only fish in the cooler can be eaten" {
+  var ledger = ledger_with([keep("walleye"), keep("sauger"), release("walleye")])
+  expect ledger.record(eat(each(2, Int.max_value()), "walleye")) fails :too_few_held("walleye", 1)
+}
+
+expect ledger_with([keep("sturgeon")]) fails Refusal.daily_limit("sturgeon", 0)
+expect ledger_with([release("waleye")]) fails Refusal.unknown_species("waleye")
+expect ledger_with([keep("both")]) fails Refusal.unknown_species("both")
