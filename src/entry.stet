@@ -1,5 +1,6 @@
 // What a line of the ledger records.
 import ./rules { Length }
+import ./words { length_text }
 
 pub type FishCount = Int where it >= 1
 
@@ -18,5 +19,14 @@ pub fn Entry.species(self) -> Str? {
     :caught(fish) => fish.species
     :removed(removal) => removal.species
     :next_day => none
+  }
+}
+
+// The entry as the angler would type it.
+pub fn Entry.line(self) -> Text {
+  match self {
+    :caught(fish) => "{fish.species} {length_text(fish.length)} {fish.fate.name}"
+    :removed(removal) => "{removal.disposal.name} {removal.count} {removal.species}"
+    :next_day => "next day"
   }
 }

@@ -42,10 +42,14 @@ pub spec fn keeps_protected_fish(entry: Entry, rule: Rule) -> Bool {
     and any slot in slots { slot.shortest <= fish.length and fish.length <= slot.longest }
 }
 
+// Whether this many more fish could be kept today.
+pub spec fn has_room(entries: [Entry], rule: Rule, more: Int) -> Bool {
+  (if rule.daily is some(limit) { kept_today(entries, rule) + more <= limit })
+    and (if rule.possession is some(limit) { in_possession(entries, rule) + more <= limit })
+}
+
 pub spec fn is_within_limits(entries: [Entry], rule: Rule) -> Bool {
-  (if rule.daily is some(limit) { kept_today(entries, rule) <= limit })
-    and (if rule.possession is some(limit) { in_possession(entries, rule) <= limit })
-    and in_possession(entries, rule) >= 0
+  has_room(entries, rule, 0) and in_possession(entries, rule) >= 0
 }
 
 // The rule has held after every entry of the trip, and not only after the last.

@@ -69,8 +69,38 @@ fn Ledger.refusal(self, entry: Entry) -> Refusal? {
   none
 }
 
-pub fn Ledger.knows(self, species: Str) -> Bool {
+fn Ledger.knows(self, species: Str) -> Bool {
   @tallies.any(tally => tally.rule.is_species(species))
+}
+
+// How many more of the species may be kept today, under all the limits that cover it. Returns none
+// if it has no limit.
+pub fn Ledger.room_for(self, species: Str) -> Int? {
+  claim match result {
+    some(room) => room >= 0 and @has_room(species, room) and not @has_room(species, room + 1)
+    none => every more: Int { @has_room(species, more) }
+  }
+
+  var room: Int? = none
+  for tally in @tallies {
+    if tally.rule.covers(species) { room = tighter(room, tally.room()) }
+  }
+
+  room
+}
+
+spec fn Ledger.has_room(self, species: Str, more: Int) -> Bool {
+  every tally in @tallies {
+    if law.applies(tally.rule, species) { law.has_room(@entries, tally.rule, more) }
+  }
+}
+
+fn tighter(a: Int?, b: Int?) -> Int? {
+  if a is some(first) and b is some(second) { min(first, second) } else { a else b }
+}
+
+fn Tally.room(self) -> Int? {
+  tighter(@rule.daily.map(limit => limit - @today), @rule.possession.map(limit => limit - @held))
 }
 
 fn Tally.refusal(self, entry: Entry) -> Refusal? {

@@ -63,3 +63,11 @@ test "only fish in the cooler can be eaten" {
 expect ledger_with([keep("sturgeon")]) fails Refusal.daily_limit("sturgeon", 0)
 expect ledger_with([release("waleye")]) fails Refusal.unknown_species("waleye")
 expect ledger_with([keep("both")]) fails Refusal.unknown_species("both")
+
+test "the room for a species is that of its tightest limit" {
+  expect ledger_with([]).room_for("walleye") == 2
+  expect ledger_with([keep("sauger"), keep("sauger")]).room_for("walleye") == 1
+  expect ledger_with([keep("walleye"), keep("walleye"), :next_day]).room_for("walleye") == 1
+  expect ledger_with([]).room_for("sturgeon") == 0
+  expect ledger_with([keep("carp")]).room_for("carp") is none
+}

@@ -11,7 +11,10 @@ pub fn parse_length(text: Str) -> Length? {
   Length.read(text)
 }
 
+pub fn length_text(length: Length) -> Text { length.text().without_trailing_zeros() }
+
 expect parse_name("  Lake \t TROUT ") == "lake trout"
 expect parse_name("DORÉ") == parse_name("dore\u{301}")
 expect parse_length("17.125") == 17.125
 expect parse_length(each("", ".", "-3", "1e2", "17in", "1.2.3", "17.0625")) is none
+expect (length_text(20), length_text(17.5)) == ("20", "17.5")

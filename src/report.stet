@@ -1,0 +1,47 @@
+// The words that the angler reads.
+import printf
+import unicode
+import ./ledger { Ledger, Refusal, Tally }
+import ./words { length_text }
+
+// What remains under each rule that covers the species, or under every rule if it's none.
+pub fn remaining(ledger: Ledger, species: Str? = none) -> Text {
+  var rows = List<List<Text>>()
+  for tally in ledger.tallies {
+    if species is some(name) and not tally.rule.covers(name) { continue }
+    rows.push(remaining_row(ledger, tally))
+  }
+
+  unicode.format_table(rows, [])
+}
+
+fn remaining_row(ledger: Ledger, tally: Tally) -> List<Text> {
+  rule = tally.rule
+  var row: List<Text> = [
+    "  {rule.name}",
+    "today {usage(tally.today, rule.daily)}",
+    "possession {usage(tally.held, rule.possession)}",
+  ]
+  if rule.scope is :species(_) and ledger.room_for(rule.name) is some(room) {
+    row.push("may keep {room}")
+  }
+
+  row
+}
+
+fn usage(count: Int, limit: Int?) -> Text {
+  if limit is some(most) { "{count} of {most}, {most - count} left" } else { "{count}, no limit" }
+}
+
+// Says which rule an entry would break, as a phrase.
+pub fn reason(refusal: Refusal) -> Text {
+  match refusal {
+    :unknown_species(species) =>
+      "the rules have no species '{printf.replace_control_chars(species)}'"
+    :in_slot(species, slot) =>
+      "the slot protects {species} from {length_text(slot.shortest)} to {length_text(slot.longest)}"
+    :daily_limit(name, limit) => "the daily limit for {name} is {limit}"
+    :possession_limit(name, limit) => "the possession limit for {name} is {limit}"
+    :too_few_held(name, held) => "you have {held} {name} in possession"
+  }
+}
