@@ -69,6 +69,8 @@ fn Ledger.refusal(self, entry: Entry) -> Refusal? {
   none
 }
 
+pub fn Ledger.day(self) -> Int { 1 + @entries.count(entry => entry is :next_day) }
+
 fn Ledger.knows(self, species: Str) -> Bool {
   @tallies.any(tally => tally.rule.is_species(species))
 }

@@ -2,8 +2,10 @@
 import cli
 import io
 import system
+import ./ledger { Ledger }
 import ./rules { Rule }
 import ./rules_file
+import ./session { Session }
 
 // Logs a fishing trip's catches, and refuses any that would break a limit.
 data Options {
@@ -27,11 +29,25 @@ fn load_rules(path: Path) -> List<Rule> {
   }
 }
 
+fn read_lines(edit session: Session) {
+  var input = io.stdin()
+  while not session.is_over { session.answer(input.read_line() else break) }
+}
+
+fn run(options: Options) -> u8 {
+  var session = Session.new(Ledger.new(load_rules(options.rules.path())))
+  read_lines(edit session)
+  if session.has_refused { 1 } else { 0 }
+}
+
 fn main() -> u8 {
   options = cli.read<Options>("catch-ledger") catch e { return cli.report(e) }
-  _ = load_rules(options.rules.path()) catch e {
-    return io.report(2, "catch-ledger: {system.unquoted_line(e.message)}")
-  }
+  run(options) catch failure {
+    message = match failure {
+      Fatal(fatal) => fatal.message
+      io.Error(e) => "{e}"
+    }
 
-  0
+    io.report(2, "catch-ledger: {system.unquoted_line(message)}")
+  }
 }

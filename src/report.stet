@@ -1,8 +1,17 @@
 // The words that the angler reads.
 import printf
 import unicode
+import ./entry { Entry }
 import ./ledger { Ledger, Refusal, Tally }
 import ./words { length_text }
+
+pub fn status(ledger: Ledger) -> Text { "Day {ledger.day()}\n{remaining(ledger)}" }
+
+// The answer to an entry that has just been added.
+pub fn recorded(ledger: Ledger, entry: Entry) -> Text {
+  details = if entry is :next_day { status(ledger) } else { remaining(ledger, entry.species()) }
+  "Logged #{ledger.entries.size}: {entry.line()}\n{details}"
+}
 
 // What remains under each rule that covers the species, or under every rule if it's none.
 pub fn remaining(ledger: Ledger, species: Str? = none) -> Text {

@@ -1,0 +1,54 @@
+// Reads a line that the angler has typed.
+import ./entry { Disposal, Entry, Fate, Fish, FishCount, Removal }
+import ./words { parse_length, parse_name }
+
+pub type Command = record(Entry) | status | help | quit
+
+pub table Misread | hint: Str {
+  not_text        | "that line isn't UTF-8 text"
+  unknown         | "expected a line such as 'walleye 17.5 kept'; 'help' lists the others"
+  bad_length      | "a length is a number above 0, with at most three decimals, such as 17.5"
+  bad_removal     | "expected a number of fish from 1 up and a species, as in 'ate 2 walleye'"
+}
+
+pub const help = """
+  walleye 17.5 kept      log a fish that you kept
+  walleye 22 released    log one that you let go
+  ate 2 walleye          take fish out of possession
+  gave 1 walleye         the same, for fish that you gave away
+  next day               start a new day's bag
+  status                 show what remains under every rule
+  quit                   stop
+
+  """
+
+// Fails with a Misread.
+pub fn parse(line: Str) -> Command {
+  text = parse_name(line)
+  match text.words().list() {
+    ["status"] => :status
+    ["help"] => :help
+    ["quit"] => :quit
+    words => :record(parse_entry(words))
+  }
+}
+
+fn parse_entry(words: [Str]) -> Entry {
+  if words is ["next", "day"] { return :next_day }
+
+  // A catch is read from its end, since a species' name may have several words.
+  if words.size >= 3 and Fate.from_name(words[words.size - 1]) is some(fate) {
+    length = parse_length(words[words.size - 2]) else fail Misread.bad_length
+    if length <= 0 { fail Misread.bad_length }
+    return :caught(Fish { species: words[..words.size - 2].join(" "), length, fate })
+  }
+
+  if words.first() is some(verb) and Disposal.from_name(verb) is some(disposal) {
+    if words.size < 3 { fail Misread.bad_removal }
+    number = words[1].to_int() else fail Misread.bad_removal
+    count = FishCount.of(number) else fail Misread.bad_removal
+    return :removed(Removal { species: words[2..].join(" "), count, disposal })
+  }
+
+  fail Misread.unknown
+}

@@ -1,0 +1,38 @@
+import ./rules { Length }
+
+expect parse("  Lake  TROUT\t22.50 Kept ")
+  == :record(:caught(Fish { species: "lake trout", length: 22.5, fate: :kept }))
+
+expect parse("gave 2 lake trout")
+  == :record(:removed(Removal { species: "lake trout", count: 2, disposal: :gave }))
+
+expect parse("Next day") == :record(:next_day)
+
+expect parse(each("walleye 17", "17 kept", "walleye 17 keep", "next", "status now")) fails :unknown
+
+expect parse(
+  "walleye {each("0", "-3", "17,5", "17in", "1.0001", "99999999999999999")} kept"
+) fails :bad_length
+
+expect parse(
+  each("ate", "ate walleye", "ate 0 walleye", "gave -1 walleye", "ate 1.5 walleye")
+) fails :bad_removal
+
+test "an entry reads back from its line" (
+  length: Length,
+  fate: Fate,
+  count: FishCount,
+  disposal: Disposal,
+) {
+  species = each("pike", "lake trout", "doré jaune")
+  removal: Entry = :removed(Removal { species, count, disposal })
+  expect parse(removal.line()) == :record(removal)
+  if length > 0 {
+    fish: Entry = :caught(Fish { species, length, fate })
+    expect parse(fish.line()) == :record(fish)
+  }
+}
+
+test "any text is read or refused, and never panics" (text: Text) {
+  _ = parse(each("", "ate ", "pike 1 ") + text) catch _ {}
+}
