@@ -20,3 +20,4 @@
 - A released fish counts toward nothing, whatever its length.
 - A species that the rules don't name is refused, even if it was released, so that a misspelling
   can't get around a limit.
+- A trip that breaks the rules that it's opened with isn't opened, and its file is left alone.

@@ -1,4 +1,5 @@
 // What a line of the ledger records.
+import json { Json }
 import ./rules { Length }
 import ./words { length_text }
 
@@ -13,6 +14,7 @@ pub data Fish { species: Text, length: Length, fate: Fate } where length > 0
 pub data Removal { species: Text, count: FishCount, disposal: Disposal }
 
 pub type Entry = caught(Fish) | removed(Removal) | next_day
+pub Entry is Json
 
 pub fn Entry.species(self) -> Str? {
   match self {

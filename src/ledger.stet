@@ -17,6 +17,9 @@ pub type Refusal =
   | possession_limit(name: Text, limit: Int)
   | too_few_held(species: Text, held: Int)
 
+// The first entry of a list that breaks a rule. They're numbered from 1.
+pub data Conflict { number: Int, entry: Entry, refusal: Refusal }
+
 pub type Ledger { pub readonly entries: List<Entry>, pub readonly tallies: List<Tally> }
   // The running counts are what the entries add up to.
   claim every tally in @tallies { tally.adds_up(@entries) }
@@ -26,6 +29,18 @@ pub fn Ledger.new(rules: [Rule]) -> Ledger {
   claim result.entries.is_empty() and result.has_rules(rules)
 
   Ledger { entries: [], tallies: rules.map(rule => Tally { rule }) }
+}
+
+// Returns the ledger that has these entries, or fails with a Conflict.
+pub fn Ledger.replay(rules: [Rule], entries: [Entry]) -> Ledger {
+  claim if succeeds { result.entries == entries and result.has_rules(rules) }
+
+  var ledger = Ledger.new(rules)
+  for index, entry in entries {
+    ledger.record(entry) catch refusal { fail Conflict { number: index + 1, entry, refusal } }
+  }
+
+  ledger
 }
 
 pub spec fn Ledger.has_rules(self, rules: [Rule]) -> Bool {

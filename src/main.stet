@@ -2,17 +2,19 @@
 import cli
 import io
 import system
-import ./ledger { Ledger }
+import ./report
 import ./rules { Rule }
 import ./rules_file
 import ./session { Session }
+import ./trip_file { TripFile, Unusable }
 
 // Logs a fishing trip's catches, and refuses any that would break a limit.
 data Options {
   rules: cli.File,  // the season's rules
+  trip: cli.File,   // where the ledger is saved; the first entry creates it
 }
 
-Options is cli.Cli { rules as "RULES" }
+Options is cli.Cli { rules as "RULES", trip as "TRIP" }
 
 // A reason that the program can't go on.
 type Fatal { message: Text }
@@ -35,7 +37,10 @@ fn read_lines(edit session: Session) {
 }
 
 fn run(options: Options) -> u8 {
-  var session = Session.new(Ledger.new(load_rules(options.rules.path())))
+  trip = TripFile { path: options.trip.path(), rules: load_rules(options.rules.path()) }
+  _ = trip.load()  // So that a trip that can't be used is reported before anything is typed.
+
+  var session = Session.new(trip)
   read_lines(edit session)
   if session.has_refused { 1 } else { 0 }
 }
@@ -45,6 +50,9 @@ fn main() -> u8 {
   run(options) catch failure {
     message = match failure {
       Fatal(fatal) => fatal.message
+      Unusable(:damaged(why)) => "the trip's file is damaged, or isn't a trip: {why}"
+      Unusable(:against_the_rules(conflict)) =>
+        "these rules don't fit the saved trip, since {report.conflict(conflict)}"
       io.Error(e) => "{e}"
     }
 

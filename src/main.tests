@@ -1,5 +1,7 @@
 // These tests run the real main on a simulated machine.
-import server/scenarios { CommandResult, run_command, write_file }
+import server/scenarios {
+  CommandResult, check_all_or_nothing, check_concurrent, read_file, run_command, write_file,
+}
 
 const season = """
   species walleye: daily 2, possession 3, slot 19.5-28
@@ -17,20 +19,20 @@ fn fatal(message: Str) -> CommandResult {
 
 test "rules that can't be used stop the program" with scenarios {
   with_tool(() => {
-    expect run_command("rules") == CommandResult {}
-    expect run_command("x") == fatal("can't read the rules: \"x\": no such file or folder")
+    expect run_command("rules trip") == CommandResult {}
+    expect run_command("x trip") == fatal("can't read the rules: \"x\": no such file or folder")
 
     write_file("rules", "")
-    expect run_command("rules") == fatal("the rules name no species")
+    expect run_command("rules trip") == fatal("the rules name no species")
 
     write_file("rules", "species pike: daily three")
-    expect run_command("rules") == fatal("line 1 of the rules: 'three' isn't a number of fish")
+    expect run_command("rules trip") == fatal("line 1 of the rules: 'three' isn't a number of fish")
   })
 }
 
 // Types the lines, and returns the lines of the answers.
 fn answers(input: Str) -> List<Text> {
-  result = run_command("rules", input: input)
+  result = run_command("rules trip", input: input)
   expect result.stderr == ""
   expect result.exit_code == if result.stdout.contains("Refused") { 1 } else { 0 }
   result.stdout.lines().map(line => copy line)
@@ -88,7 +90,74 @@ test "a line that makes no sense is refused, and quit ends the session" with sce
   with_tool(() => {
     expect answers("walleye\nquit\nstatus")
       == ["Refused: expected a line such as 'walleye 17.5 kept'; 'help' lists the others."]
-    expect run_command("rules", input: [0xff]).stdout == "Refused: that line isn't UTF-8 text.\n"
+    expect run_command("rules trip", input: [0xff]).stdout
+      == "Refused: that line isn't UTF-8 text.\n"
     expect answers("help")[0].starts_with("walleye 17.5 kept")
+  })
+}
+
+const one_walleye = `{"entries":[{"caught":{"species":"walleye","length":17.500,"fate":"kept"}}]}`
+
+test "the trip goes on in a later session, and a refusal leaves its file alone" with scenarios {
+  with_tool(() => {
+    _ = answers("status\nwalleye 22 kept")
+    expect read_file("trip") is none
+
+    _ = answers("walleye 17.5 kept\nwalleye 22 kept\nate 2 walleye")
+    expect read_file("trip") == one_walleye
+    expect answers("walleye 16 kept")[..2] == [
+      "Logged #2: walleye 16 kept",
+      "  walleye  today 2 of 2, 0 left  possession 2 of 3, 1 left  may keep 0",
+    ]
+  })
+}
+
+test "a damaged trip stops the program, and isn't overwritten" with scenarios {
+  with_tool(() => {
+    for damaged in ["", season, one_walleye[..30], one_walleye.replace("17.5", "-17.5")] {
+      write_file("trip", damaged)
+      result = run_command("rules trip", input: "next day")
+      expect result.exit_code == 2 and result.stdout == ""
+      expect result.stderr.starts_with("catch-ledger: the trip's file is damaged, or isn't a trip")
+      expect read_file("trip") == damaged
+    }
+  })
+}
+
+test "a trip isn't opened under rules that it breaks" with scenarios {
+  with_tool(() => {
+    write_file("trip", one_walleye)
+    write_file("rules", "species walleye: slot 17-18")
+    expect run_command("rules trip") == fatal(
+      "these rules don't fit the saved trip, since #1, walleye 17.5 kept, would break a rule: "
+        + "the slot protects walleye from 17 to 18"
+    )
+  })
+}
+
+test "an entry that can't be saved isn't reported as logged" with scenarios {
+  with_tool(() => {
+    expect run_command("rules nowhere/trip", input: "next day")
+      == fatal("\"nowhere/trip\": no such file or folder")
+  })
+}
+
+test "whatever fails, an entry is saved whole or not at all" with scenarios {
+  with_tool(() => {
+    write_file("trip", one_walleye)
+    check_all_or_nothing("rules trip", input: "walleye 16 kept")
+  })
+}
+
+test "two sessions can't both keep the last fish" with scenarios {
+  other = each("walleye 15 kept", "ate 1 walleye", "next day", "status")
+  with_tool(() => {
+    write_file("trip", one_walleye)
+    check_concurrent(
+      "rules trip",
+      "rules trip",
+      first_input: "walleye 16 kept",
+      second_input: other,
+    )
   })
 }

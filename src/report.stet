@@ -2,7 +2,7 @@
 import printf
 import unicode
 import ./entry { Entry }
-import ./ledger { Ledger, Refusal, Tally }
+import ./ledger { Conflict, Ledger, Refusal, Tally }
 import ./words { length_text }
 
 pub fn status(ledger: Ledger) -> Text { "Day {ledger.day()}\n{remaining(ledger)}" }
@@ -40,6 +40,11 @@ fn remaining_row(ledger: Ledger, tally: Tally) -> List<Text> {
 
 fn usage(count: Int, limit: Int?) -> Text {
   if limit is some(most) { "{count} of {most}, {most - count} left" } else { "{count}, no limit" }
+}
+
+pub fn conflict(found: Conflict) -> Text {
+  line = printf.replace_control_chars(found.entry.line())
+  "#{found.number}, {line}, would break a rule: {reason(found.refusal)}"
 }
 
 // Says which rule an entry would break, as a phrase.

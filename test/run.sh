@@ -2,6 +2,14 @@
 # Runs the built program, $PROGRAM, in an empty folder.
 set -eu
 
-echo 'species walleye: daily 1, possession 2, slot 19.5-28' > rules
-"$PROGRAM" rules < /dev/null
+echo 'species walleye: daily 3, possession 6, slot 19.5-28' > rules
 "$PROGRAM" --help | grep -q usage
+
+# Eight sessions race for a bag of three.
+for n in 1 2 3 4 5 6 7 8; do
+  echo "walleye 1$n kept" | "$PROGRAM" rules trip > "out$n" &
+done
+wait
+[ "$(cat out? | grep -c '^Logged')" = 3 ]
+[ "$(cat out? | grep -c '^Refused: the daily limit for walleye is 3')" = 5 ]
+echo status | "$PROGRAM" rules trip | grep -q 'today 3 of 3, 0 left'
