@@ -21,3 +21,4 @@
 - A species that the rules don't name is refused, even if it was released, so that a misspelling
   can't get around a limit.
 - A trip that breaks the rules that it's opened with isn't opened, and its file is left alone.
+- A correction is refused if the trip would then break a rule at any point, even on an earlier day.

@@ -2,12 +2,16 @@
 import ./entry { Disposal, Entry, Fate, Fish, FishCount, Removal }
 import ./words { parse_length, parse_name }
 
-pub type Command = record(Entry) | status | help | quit
+// Entries are numbered from 1.
+pub type Change = record(Entry) | fix(number: Int, Entry) | delete(number: Int)
+
+pub type Command = change(Change) | status | help | quit
 
 pub table Misread | hint: Str {
   not_text        | "that line isn't UTF-8 text"
   unknown         | "expected a line such as 'walleye 17.5 kept'; 'help' lists the others"
   bad_length      | "a length is a number above 0, with at most three decimals, such as 17.5"
+  bad_number      | "expected the number of an entry, as in 'delete 3'"
   bad_removal     | "expected a number of fish from 1 up and a species, as in 'ate 2 walleye'"
 }
 
@@ -17,6 +21,8 @@ pub const help = """
   ate 2 walleye          take fish out of possession
   gave 1 walleye         the same, for fish that you gave away
   next day               start a new day's bag
+  fix 3 sauger 14 kept   put another entry in place of #3
+  delete 3               take #3 out of the ledger
   status                 show what remains under every rule
   quit                   stop
 
@@ -29,9 +35,19 @@ pub fn parse(line: Str) -> Command {
     ["status"] => :status
     ["help"] => :help
     ["quit"] => :quit
-    words => :record(parse_entry(words))
+    words => :change(parse_change(words))
   }
 }
+
+fn parse_change(words: [Str]) -> Change {
+  match words {
+    ["fix", number, _, ..] => :fix(parse_number(number), parse_entry(words[2..]))
+    ["delete", number] => :delete(parse_number(number))
+    else => :record(parse_entry(words))
+  }
+}
+
+fn parse_number(word: Str) -> Int { word.trim_prefix("#").to_int() else fail Misread.bad_number }
 
 fn parse_entry(words: [Str]) -> Entry {
   if words is ["next", "day"] { return :next_day }

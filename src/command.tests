@@ -1,13 +1,17 @@
 import ./rules { Length }
 
 expect parse("  Lake  TROUT\t22.50 Kept ")
-  == :record(:caught(Fish { species: "lake trout", length: 22.5, fate: :kept }))
+  == :change(:record(:caught(Fish { species: "lake trout", length: 22.5, fate: :kept })))
 
 expect parse("gave 2 lake trout")
-  == :record(:removed(Removal { species: "lake trout", count: 2, disposal: :gave }))
+  == :change(:record(:removed(Removal { species: "lake trout", count: 2, disposal: :gave })))
 
-expect parse("Next day") == :record(:next_day)
+expect parse("Next day") == :change(:record(:next_day))
 
+expect parse("fix 3 next day") == :change(:fix(3, :next_day))
+expect parse("delete #3") == :change(:delete(3))
+
+expect parse(each("delete last", "fix pike 20 kept")) fails :bad_number
 expect parse(each("walleye 17", "17 kept", "walleye 17 keep", "next", "status now")) fails :unknown
 
 expect parse(
@@ -26,10 +30,10 @@ test "an entry reads back from its line" (
 ) {
   species = each("pike", "lake trout", "doré jaune")
   removal: Entry = :removed(Removal { species, count, disposal })
-  expect parse(removal.line()) == :record(removal)
+  expect parse(removal.line()) == :change(:record(removal))
   if length > 0 {
     fish: Entry = :caught(Fish { species, length, fate })
-    expect parse(fish.line()) == :record(fish)
+    expect parse(fish.line()) == :change(:record(fish))
   }
 }
 

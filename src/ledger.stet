@@ -26,14 +26,14 @@ pub type Ledger { pub readonly entries: List<Entry>, pub readonly tallies: List<
   claim every tally in @tallies { law.is_obeyed(@entries, tally.rule) }
 
 pub fn Ledger.new(rules: [Rule]) -> Ledger {
-  claim result.entries.is_empty() and result.has_rules(rules)
+  claim result.entries.is_empty() and result.rules() == rules
 
   Ledger { entries: [], tallies: rules.map(rule => Tally { rule }) }
 }
 
 // Returns the ledger that has these entries, or fails with a Conflict.
 pub fn Ledger.replay(rules: [Rule], entries: [Entry]) -> Ledger {
-  claim if succeeds { result.entries == entries and result.has_rules(rules) }
+  claim if succeeds { result.entries == entries and result.rules() == rules }
 
   var ledger = Ledger.new(rules)
   for index, entry in entries {
@@ -43,9 +43,7 @@ pub fn Ledger.replay(rules: [Rule], entries: [Entry]) -> Ledger {
   ledger
 }
 
-pub spec fn Ledger.has_rules(self, rules: [Rule]) -> Bool {
-  @tallies.size == rules.size and every i in 0..rules.size { @tallies[i].rule == rules[i] }
-}
+fn Ledger.rules(self) -> List<Rule> { @tallies.map(tally => tally.rule) }
 
 spec fn Ledger.allows(self, entry: Entry) -> Bool {
   (entry is :next_day or any tally in @tallies { law.names_species(tally.rule, entry) })
@@ -58,12 +56,34 @@ pub fn Ledger.record(edit self, entry: Entry) {
 
   // Nothing lawful is refused.
   claim succeeds == (old self).allows(entry)
-  claim @tallies.size == old @tallies.size
-  claim every i in 0..@tallies.size { @tallies[i].rule == (old @tallies)[i].rule }
+  claim @rules() == (old self).rules()
 
   if @refusal(entry) is some(refusal) { fail refusal }
   for edit tally in @tallies { tally.count(entry) }
   @entries.push(entry)
+}
+
+// Puts `entry` in place of the one at `index`, or deletes that one if it's none. The whole trip is
+// checked again, since a later entry may have relied on the old one. Fails with a Conflict, which
+// has the number that its entry has now.
+pub fn Ledger.correct(edit self, index: Int, entry: Entry?) {
+  require 0 <= index < @entries.size
+  claim if fails { identical(self, old self) }
+  claim if succeeds {
+    @entries
+      == (old @entries)[..index]
+        + (if entry is some(new) { [new] } else { [] })
+        + (old @entries)[index + 1..]
+  }
+
+  claim @rules() == (old self).rules()
+
+  var entries = copy @entries
+  if entry is some(new) { entries[index] = new } else { _ = entries.remove(index) }
+  self = Ledger.replay(@rules(), entries) catch conflict {
+    has_moved_up = entry is none and conflict.number > index
+    fail Conflict { ..conflict, number: conflict.number + if has_moved_up { 1 } else { 0 } }
+  }
 }
 
 fn Ledger.refusal(self, entry: Entry) -> Refusal? {

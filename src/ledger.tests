@@ -71,3 +71,22 @@ test "the room for a species is that of its tightest limit" {
   expect ledger_with([]).room_for("sturgeon") == 0
   expect ledger_with([keep("carp")]).room_for("carp") is none
 }
+
+test "a correction is checked as of its own day" {
+  var ledger = ledger_with([keep("walleye"), keep("walleye"), release("walleye"), :next_day])
+  expect ledger.correct(2, keep("walleye")) fails Conflict {
+    number: 3,
+    refusal: :daily_limit(_, 2),
+    ..,
+  }
+
+  ledger.correct(2, keep("sauger"))
+  expect ledger.entries == [keep("walleye"), keep("walleye"), keep("sauger"), :next_day]
+}
+
+test "an entry that a later one relies on can't be deleted" {
+  var ledger =
+    ledger_with([keep("walleye"), keep("walleye"), :next_day, keep("walleye"), eat(3, "walleye")])
+  expect ledger.correct(0, none) fails Conflict { number: 5, refusal: :too_few_held(_, 2), .. }
+  expect ledger.correct(2, none) fails Conflict { number: 4, refusal: :daily_limit(_, 2), .. }
+}

@@ -161,3 +161,33 @@ test "two sessions can't both keep the last fish" with scenarios {
     )
   })
 }
+
+test "earlier entries can be fixed and deleted, within the rules" with scenarios {
+  input = """
+    walleye 15 kept
+    sauger 12 kept
+    ate 1 sauger
+    fix 1 walleye 25 kept
+    fix 1 walleye 16 kept
+    delete 2
+    delete 1
+    delete 2
+    delete 2
+    fix 0 next day
+    """
+  with_tool(() => {
+    expect answers(input).filter(line => not line.starts_with(" "))[3..] == [
+      "Refused: #1, walleye 25 kept, would break a rule: the slot protects walleye from 19.5 to 28.",
+      "Fixed #1: walleye 16 kept (it was walleye 15 kept)",
+      "Day 1",
+      "Refused: #3, ate 1 sauger, would break a rule: you have 0 sauger in possession.",
+      "Deleted #1: walleye 16 kept (later entries move up)",
+      "Day 1",
+      "Deleted #2: ate 1 sauger",
+      "Day 1",
+      "Refused: there's no entry #2.",
+      "Refused: there's no entry #0.",
+    ]
+    expect answers("status")[3] == "  both     today 1 of 3, 2 left  possession 1 of 5, 4 left"
+  })
+}

@@ -1,7 +1,7 @@
 // Answers the angler's lines, one at a time.
 import io
 import unicode
-import ./command { Misread }
+import ./command { Change, Misread }
 import ./entry { Entry }
 import ./ledger { Ledger }
 import ./report
@@ -20,8 +20,8 @@ pub fn Session.answer(edit self, line: [u8]) {
   if unicode.trim(text).is_empty() { return }
   typed = command.parse(text) catch misread { return @refuse(misread.hint) }
   match typed {
-    :record(entry) => {
-      reply = @trip.update((edit ledger) => record(edit ledger, entry)) catch Refused(refused) {
+    :change(change) => {
+      reply = @trip.update((edit ledger) => apply(edit ledger, change)) catch Refused(refused) {
         return @refuse(refused.reason, refused.remaining)
       }
 
@@ -33,7 +33,23 @@ pub fn Session.answer(edit self, line: [u8]) {
   }
 }
 
-type Refused { reason: Text, remaining: Text }
+type Refused { reason: Text, remaining: Text = "" }
+
+// Returns the answer to the change, or fails with Refused.
+fn apply(edit ledger: Ledger, change: Change) -> Text {
+  match change {
+    :record(entry) => record(edit ledger, entry)
+    :fix(number, entry) => {
+      was = correct(edit ledger, number, entry)
+      "Fixed #{number}: {entry.line()} (it was {was.line()})\n{report.status(ledger)}"
+    }
+    :delete(number) => {
+      was = correct(edit ledger, number, none)
+      note = if number <= ledger.entries.size { " (later entries move up)" } else { "" }
+      "Deleted #{number}: {was.line()}{note}\n{report.status(ledger)}"
+    }
+  }
+}
 
 fn record(edit ledger: Ledger, entry: Entry) -> Text {
   ledger.record(entry) catch refusal {
@@ -44,6 +60,27 @@ fn record(edit ledger: Ledger, entry: Entry) -> Text {
   }
 
   report.recorded(ledger, entry)
+}
+
+// Returns the entry that was there.
+fn correct(edit ledger: Ledger, number: Int, entry: Entry?) -> Entry {
+  was = numbered(ledger, number)
+  ledger.correct(number - 1, entry) catch conflict {
+    fail Refused {
+      reason: report.conflict(conflict),
+      remaining: report.remaining(ledger, conflict.entry.species()),
+    }
+  }
+
+  was
+}
+
+fn numbered(ledger: Ledger, number: Int) -> Entry {
+  if not (1 <= number <= ledger.entries.size) {
+    fail Refused { reason: "there's no entry #{number}" }
+  }
+
+  ledger.entries[number - 1]
 }
 
 fn Session.refuse(edit self, reason: Str, remaining: Str = "") {
