@@ -5,7 +5,7 @@ import ./words { parse_length, parse_name }
 // Entries are numbered from 1.
 pub type Change = record(Entry) | fix(number: Int, Entry) | delete(number: Int)
 
-pub type Command = change(Change) | status | help | quit
+pub type Command = change(Change) | status | ledger | help | quit
 
 pub table Misread | hint: Str {
   not_text        | "that line isn't UTF-8 text"
@@ -24,6 +24,7 @@ pub const help = """
   fix 3 sauger 14 kept   put another entry in place of #3
   delete 3               take #3 out of the ledger
   status                 show what remains under every rule
+  ledger                 show the whole trip
   quit                   stop
 
   """
@@ -33,6 +34,7 @@ pub fn parse(line: Str) -> Command {
   text = parse_name(line)
   match text.words().list() {
     ["status"] => :status
+    ["ledger"] => :ledger
     ["help"] => :help
     ["quit"] => :quit
     words => :change(parse_change(words))

@@ -191,3 +191,24 @@ test "earlier entries can be fixed and deleted, within the rules" with scenarios
     expect answers("status")[3] == "  both     today 1 of 3, 2 left  possession 1 of 5, 4 left"
   })
 }
+
+test "the ledger shows the whole trip, by day" with scenarios {
+  with_tool(() => {
+    _ = answers("walleye 17.5 kept\nwalleye 22 released\nnext day\nsauger 12 kept\nate 1 walleye")
+    expect answers("ledger") == [
+      "Day 1",
+      "  #1  walleye 17.5 kept",
+      "  #2  walleye 22 released",
+      "  #3  next day",
+      "",
+      "Day 2",
+      "  #4  sauger 12 kept",
+      "  #5  ate 1 walleye",
+      "",
+      "What remains",
+      "  walleye  today 0 of 2, 2 left  possession 0 of 3, 3 left  may keep 2",
+      "  sauger   today 1 of 3, 2 left  possession 1 of 6, 5 left  may keep 2",
+      "  both     today 1 of 3, 2 left  possession 1 of 5, 4 left",
+    ]
+  })
+}

@@ -13,6 +13,22 @@ pub fn recorded(ledger: Ledger, entry: Entry) -> Text {
   "Logged #{ledger.entries.size}: {entry.line()}\n{details}"
 }
 
+// Every entry of the trip, by day, and then where it stands.
+pub fn whole_trip(ledger: Ledger) -> Text {
+  width = "#{ledger.entries.size}".size
+  var text = "Day 1\n", day = 1
+  for index, entry in ledger.entries {
+    number = "#{index + 1}"
+    text.add("  {number.pad_start(width)}  {entry.line()}\n")
+    if entry is :next_day {
+      day += 1
+      text.add("\nDay {day}\n")
+    }
+  }
+
+  "{text}\nWhat remains\n{remaining(ledger)}"
+}
+
 // What remains under each rule that covers the species, or under every rule if it's none.
 pub fn remaining(ledger: Ledger, species: Str? = none) -> Text {
   var rows = List<List<Text>>()

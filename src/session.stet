@@ -1,6 +1,7 @@
 // Answers the angler's lines, one at a time.
 import io
 import unicode
+import user
 import ./command { Change, Misread }
 import ./entry { Entry }
 import ./ledger { Ledger }
@@ -28,8 +29,17 @@ pub fn Session.answer(edit self, line: [u8]) {
       io.write_stdout(reply)
     }
     :status => io.write_stdout(report.status(@trip.load()))
+    :ledger => page(report.whole_trip(@trip.load()))
     :help => io.write_stdout(command.help)
     :quit => @is_over = true
+  }
+}
+
+// A pager that's missing or broken shouldn't end the session, or hide the ledger.
+fn page(text: Str) {
+  user.any_pager(add => add(text)) catch e {
+    io.print_error("catch-ledger: {e}")
+    io.write_stdout(text)
   }
 }
 

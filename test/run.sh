@@ -13,3 +13,8 @@ wait
 [ "$(cat out? | grep -c '^Logged')" = 3 ]
 [ "$(cat out? | grep -c '^Refused: the daily limit for walleye is 3')" = 5 ]
 echo status | "$PROGRAM" rules trip | grep -q 'today 3 of 3, 0 left'
+
+# Output that isn't going to a terminal skips the pager.
+echo ledger | PAGER=false "$PROGRAM" rules trip > out 2> err
+grep -q '#3  walleye 1. kept' out
+[ ! -s err ]
