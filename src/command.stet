@@ -5,7 +5,7 @@ import ./words { parse_length, parse_name }
 // Entries are numbered from 1.
 pub type Change = record(Entry) | fix(number: Int, Entry) | delete(number: Int)
 
-pub type Command = change(Change) | status | ledger | help | quit
+pub type Command = change(Change) | recall(number: Int) | status | ledger | help | quit
 
 pub table Misread | hint: Str {
   not_text        | "that line isn't UTF-8 text"
@@ -22,6 +22,7 @@ pub const help = """
   gave 1 walleye         the same, for fish that you gave away
   next day               start a new day's bag
   fix 3 sauger 14 kept   put another entry in place of #3
+  fix 3                  bring #3 back, to edit it
   delete 3               take #3 out of the ledger
   status                 show what remains under every rule
   ledger                 show the whole trip
@@ -37,6 +38,7 @@ pub fn parse(line: Str) -> Command {
     ["ledger"] => :ledger
     ["help"] => :help
     ["quit"] => :quit
+    ["fix", number] => :recall(parse_number(number))
     words => :change(parse_change(words))
   }
 }

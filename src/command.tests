@@ -9,6 +9,7 @@ expect parse("gave 2 lake trout")
 expect parse("Next day") == :change(:record(:next_day))
 
 expect parse("fix 3 next day") == :change(:fix(3, :next_day))
+expect parse("fix 3") == :recall(3)
 expect parse("delete #3") == :change(:delete(3))
 
 expect parse(each("delete last", "fix pike 20 kept")) fails :bad_number

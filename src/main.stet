@@ -1,7 +1,10 @@
 // The command: its arguments, its files and its exit codes.
 import cli
 import io
+import screen_io
 import system
+import terminal
+import ./input
 import ./report
 import ./rules { Rule }
 import ./rules_file
@@ -31,18 +34,21 @@ fn load_rules(path: Path) -> List<Rule> {
   }
 }
 
-fn read_lines(edit session: Session) {
-  var input = io.stdin()
-  while not session.is_over { session.answer(input.read_line() else break) }
-}
-
 fn run(options: Options) -> u8 {
   trip = TripFile { path: options.trip.path(), rules: load_rules(options.rules.path()) }
-  _ = trip.load()  // So that a trip that can't be used is reported before anything is typed.
-
+  ledger = trip.load()  // A trip that can't be used is reported before anything is typed.
   var session = Session.new(trip)
-  read_lines(edit session)
-  if session.has_refused { 1 } else { 0 }
+  if not Terminal.is_terminal(:input) {
+    input.read_plain_lines(edit session)
+    return if session.has_refused { 1 } else { 0 }
+  }
+
+  io.write_stdout("{report.status(ledger)}Type a catch, or 'help'.\n")
+  input.read_from_prompt(edit session) catch terminal.NoTerminal(_) {
+    input.read_plain_lines(edit session)
+  }
+
+  0
 }
 
 fn main() -> u8 {
@@ -54,6 +60,8 @@ fn main() -> u8 {
       Unusable(:against_the_rules(conflict)) =>
         "these rules don't fit the saved trip, since {report.conflict(conflict)}"
       io.Error(e) => "{e}"
+      system.FsError(e) => "can't use the terminal: {e}"
+      screen_io.Interrupted(e) => "{e}"
     }
 
     io.report(2, "catch-ledger: {system.unquoted_line(message)}")

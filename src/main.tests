@@ -1,6 +1,8 @@
 // These tests run the real main on a simulated machine.
+import extra/tui
 import server/scenarios {
-  CommandResult, check_all_or_nothing, check_concurrent, read_file, run_command, write_file,
+  HostProcess, becomes_true, start_command, CommandResult, check_all_or_nothing, check_concurrent,
+  read_file, run_command, write_file,
 }
 
 const season = """
@@ -210,5 +212,65 @@ test "the ledger shows the whole trip, by day" with scenarios {
       "  sauger   today 1 of 3, 2 left  possession 1 of 6, 5 left  may keep 2",
       "  both     today 1 of 3, 2 left  possession 1 of 5, 4 left",
     ]
+  })
+}
+
+fn screen(app: HostProcess) -> Text {
+  var pane = tui.Pane.new(80, 24, 0)
+  _ = pane.push(app.terminal_output().bytes)
+  pane.frame(0).text()
+}
+
+// Types the keys, and waits for the screen to show the text.
+fn press(app: HostProcess, keys: Str, expected: Str) {
+  app.type_text(keys)
+  expect becomes_true(1s, () => screen(app).contains(expected))
+}
+
+fn start_at_terminal() -> HostProcess {
+  app = start_command("rules trip", has_terminal: true)
+  press(app, "", "or 'help'.\n>")
+  app
+}
+
+const up = "\u{1b}[A"
+const erase_word = "\u{17}"
+
+test "at a terminal, earlier lines can be recalled and corrected" with scenarios {
+  with_tool(() => {
+    write_file("trip", one_walleye)
+    app = start_at_terminal()
+    press(app, "{up}\r", "Logged #2: walleye 17.5 kept")
+    press(app, "walleye 22 kept\r", "Refused: the slot protects")
+    press(app, "{up}{erase_word}released\r", "Logged #3: walleye 22 released")
+    press(app, "fix 1\r", "> fix 1 walleye 17.5 kept")
+    press(app, "{erase_word}released\r", "Fixed #1: walleye 17.5 released")
+    app.type_text("\u{4}")
+    expect app.wait_for_exit(1s) == 0
+  })
+}
+
+test "Ctrl-C drops the line, and a paste is taken a line at a time" with scenarios {
+  with_tool(() => {
+    app = start_at_terminal()
+    press(app, "walleye 15 kept\u{3}", "walleye 15 kept")
+    press(
+      app,
+      "\u{1b}[200~sauger 12 kept\rnext day\rquit\rnext day\u{1b}[201~\r",
+      "Logged #2: next day",
+    )
+    expect app.wait_for_exit(1s) == 0
+    expect answers("ledger")[..5]
+      == ["Day 1", "  #1  sauger 12 kept", "  #2  next day", "", "Day 2"]
+    expect answers("status")[0] == "Day 2"
+  })
+}
+
+test "a dumb terminal gets plain lines" with scenarios {
+  with_tool(() => {
+    app = start_command("TERM=dumb rules trip", has_terminal: true)
+    press(app, "sauger 12 kept\r", "Logged #1: sauger 12 kept")
+    app.type_text("quit\r")
+    expect app.wait_for_exit(1s) == 0
   })
 }

@@ -2,7 +2,7 @@
 import io
 import unicode
 import user
-import ./command { Change, Misread }
+import ./command { Change, Command, Misread }
 import ./entry { Entry }
 import ./ledger { Ledger }
 import ./report
@@ -10,23 +10,32 @@ import ./trip_file { TripFile }
 
 pub type Session {
   trip: TripFile,
+  recalled: Text? = none,
   pub readonly is_over: Bool = false,
   pub readonly has_refused: Bool = false,
 }
 
 pub fn Session.new(take trip: TripFile) -> Session { Session { trip } }
 
+pub fn Session.entry_lines(self) -> List<Text> { @trip.load().entries.map(entry => entry.line()) }
+
+// Returns the line that the angler has just asked to edit, if any.
+pub fn Session.take_recalled(edit self) -> Text? { @recalled.take() }
+
 pub fn Session.answer(edit self, line: [u8]) {
   text = line.utf8() else return @refuse(Misread.not_text.hint)
   if unicode.trim(text).is_empty() { return }
   typed = command.parse(text) catch misread { return @refuse(misread.hint) }
-  match typed {
-    :change(change) => {
-      reply = @trip.update((edit ledger) => apply(edit ledger, change)) catch Refused(refused) {
-        return @refuse(refused.reason, refused.remaining)
-      }
+  @carry_out(typed) catch Refused(refused) { @refuse(refused.reason, refused.remaining) }
+}
 
-      io.write_stdout(reply)
+fn Session.carry_out(edit self, typed: Command) {
+  match typed {
+    :change(change) => io.write_stdout(@trip.update((edit ledger) => apply(edit ledger, change)))
+    :recall(number) => {
+      line = numbered(@trip.load(), number).line()
+      io.write_stdout("#{number} is: {line}\n")
+      @recalled = "fix {number} {line}"
     }
     :status => io.write_stdout(report.status(@trip.load()))
     :ledger => page(report.whole_trip(@trip.load()))
