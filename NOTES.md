@@ -5,7 +5,9 @@
   of 20-24 protects fish of 20 and of 24. Where the ends are legal, write 20.001-23.999.
 - **When does a day end?** Here, when the angler says so. The clock isn't used, so a catch can be
   typed in after midnight.
-- **May the rules change during a trip?** Here one set of rules covers the whole trip.
+- **May the rules change during a trip?** Here one set of rules covers the whole trip. If the rules
+  are edited so that an earlier entry breaks them, the trip can't be opened until that entry is
+  corrected under the old rules.
 
 ## What must always hold
 1. I'm never over a daily or possession limit, for a species or for a group, after any line.
@@ -20,5 +22,7 @@
 - A released fish counts toward nothing, whatever its length.
 - A species that the rules don't name is refused, even if it was released, so that a misspelling
   can't get around a limit.
-- A trip that breaks the rules that it's opened with isn't opened, and its file is left alone.
+- A trip file that's damaged, or that breaks the rules, is left alone.
 - A correction is refused if the trip would then break a rule at any point, even on an earlier day.
+- Several sessions may share a trip. Each line applies to the trip as it's saved at that moment.
+- If the pager fails, the ledger is printed without it, and the session goes on.
