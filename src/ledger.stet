@@ -91,8 +91,6 @@ fn Ledger.refusal(self, entry: Entry) -> Refusal? {
 
   prove every tally in @tallies {
     (tally.refusal(entry) is none) == law.is_obeyed(@entries + [entry], tally.rule)
-  } by {
-    refusal_follows_law(tally, @entries, entry)
   }
 
   species = try entry.species()
@@ -174,9 +172,4 @@ fn Tally.count(edit self, entry: Entry) {
     :removed(removal) => if @rule.covers(removal.species) { @held -= removal.count }
     :next_day => @today = 0
   }
-}
-
-proof fn refusal_follows_law(tally: Tally, entries: [Entry], entry: Entry) {
-  require tally.adds_up(entries), law.is_obeyed(entries, tally.rule)
-  claim (tally.refusal(entry) is none) == law.is_obeyed(entries + [entry], tally.rule)
 }
