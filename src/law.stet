@@ -69,6 +69,11 @@ pub spec fn names_species(rule: Rule, entry: Entry) -> Bool {
   }
 }
 
+// A fish of a species that the rules don't name would count toward no limit.
+pub spec fn is_named(entry: Entry, rules: [Rule]) -> Bool {
+  entry is :next_day or any rule in rules { names_species(rule, entry) }
+}
+
 // What a warden would look for: no protected fish anywhere in the trip, and at no moment more fish
 // than are allowed, or more gone than were kept.
 pub proof fn passes_inspection(entries: [Entry], rule: Rule) {

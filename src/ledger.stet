@@ -24,6 +24,8 @@ pub type Ledger { pub readonly entries: List<Entry>, pub readonly tallies: List<
   // The running counts are what the entries add up to.
   claim every tally in @tallies { tally.adds_up(@entries) }
   claim every tally in @tallies { law.is_obeyed(@entries, tally.rule) }
+  // No misspelt species gets in, whether by a new entry, a correction or a saved trip.
+  claim every entry in @entries { law.is_named(entry, @tallies.map(tally => tally.rule)) }
 
 pub fn Ledger.new(rules: [Rule]) -> Ledger {
   claim result.entries.is_empty() and result.rules() == rules
@@ -43,10 +45,15 @@ pub fn Ledger.replay(rules: [Rule], entries: [Entry]) -> Ledger {
   ledger
 }
 
-fn Ledger.rules(self) -> List<Rule> { @tallies.map(tally => tally.rule) }
+fn Ledger.rules(self) -> List<Rule> {
+  // The other claims rest on this function, so it mustn't lose or alter a rule.
+  claim result.size == @tallies.size and every i, tally in @tallies { result[i] == tally.rule }
+
+  @tallies.map(tally => tally.rule)
+}
 
 spec fn Ledger.allows(self, entry: Entry) -> Bool {
-  (entry is :next_day or any tally in @tallies { law.names_species(tally.rule, entry) })
+  law.is_named(entry, @rules())
     and every tally in @tallies { law.is_obeyed(@entries + [entry], tally.rule) }
 }
 
@@ -59,8 +66,13 @@ pub fn Ledger.record(edit self, entry: Entry) {
   claim @rules() == (old self).rules()
 
   if @refusal(entry) is some(refusal) { fail refusal }
+  spec rules = @rules()
+  prove law.is_named(entry, rules)
+  prove every earlier in @entries { law.is_named(earlier, rules) }
   for edit tally in @tallies { tally.count(entry) }
   @entries.push(entry)
+  prove @rules() == rules
+  prove every logged in @entries { law.is_named(logged, rules) }
 }
 
 // Puts `entry` in place of the one at `index`, or deletes that one if it's none. The whole trip is

@@ -84,6 +84,14 @@ test "a correction is checked as of its own day" {
   expect ledger.entries == [keep("walleye"), keep("walleye"), keep("sauger"), :next_day]
 }
 
+test "a misspelt species can't get in by a correction or a saved trip" {
+  misspelt = [keep("waleye"), release("waleye"), eat(1, "waleye")][each(0..3)]
+  var ledger = ledger_with([keep("walleye"), keep("walleye")])
+  conflict = Conflict { number: 2, entry: misspelt, refusal: :unknown_species("waleye") }
+  expect ledger.correct(1, misspelt) fails conflict
+  expect Ledger.replay(ledger.rules(), [keep("walleye"), misspelt]) fails conflict
+}
+
 test "an entry that a later one relies on can't be deleted" {
   var ledger =
     ledger_with([keep("walleye"), keep("walleye"), :next_day, keep("walleye"), eat(3, "walleye")])
