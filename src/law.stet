@@ -74,6 +74,26 @@ pub spec fn is_named(entry: Entry, rules: [Rule]) -> Bool {
   entry is :next_day or any rule in rules { names_species(rule, entry) }
 }
 
+pub spec fn is_lawful(entries: [Entry], rules: [Rule]) -> Bool {
+  (every entry in entries { is_named(entry, rules) })
+    and every rule in rules { is_obeyed(entries, rule) }
+}
+
+// The trip with `entry` in place of the one at `index`, or without that one if it's none.
+pub spec fn corrected(entries: [Entry], index: Int, entry: Entry?) -> [Entry] {
+  require 0 <= index < entries.size
+
+  entries[..index] + (if entry is some(new) { [new] } else { [] }) + entries[index + 1..]
+}
+
+// A trip that's lawful has been lawful all along.
+pub proof fn was_lawful(entries: [Entry], rules: [Rule], end: Int) {
+  require 0 <= end <= entries.size
+  claim if is_lawful(entries, rules) { is_lawful(entries[..end], rules) }
+
+  if end < entries.size { was_lawful(entries[..entries.size - 1], rules, end) }
+}
+
 // What a warden would look for: no protected fish anywhere in the trip, and at no moment more fish
 // than are allowed, or more gone than were kept.
 pub proof fn passes_inspection(entries: [Entry], rule: Rule) {

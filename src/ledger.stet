@@ -35,10 +35,15 @@ pub fn Ledger.new(rules: [Rule]) -> Ledger {
 
 // Returns the ledger that has these entries, or fails with a Conflict.
 pub fn Ledger.replay(rules: [Rule], entries: [Entry]) -> Ledger {
+  claim succeeds == law.is_lawful(entries, rules)
   claim if succeeds { result.entries == entries and result.rules() == rules }
 
   var ledger = Ledger.new(rules)
   for index, entry in entries {
+    invariant ledger.entries == entries[..index] and ledger.rules() == rules
+
+    proof law.was_lawful(entries, rules, index + 1)
+    prove ledger.entries + [entry] == entries[..index + 1]
     ledger.record(entry) catch refusal { fail Conflict { number: index + 1, entry, refusal } }
   }
 
@@ -80,22 +85,33 @@ pub fn Ledger.record(edit self, entry: Entry) {
 // has the number that its entry has now.
 pub fn Ledger.correct(edit self, index: Int, entry: Entry?) {
   require 0 <= index < @entries.size
-  claim if fails { identical(self, old self) }
-  claim if succeeds {
-    @entries
-      == (old @entries)[..index]
-        + (if entry is some(new) { [new] } else { [] })
-        + (old @entries)[index + 1..]
-  }
+  spec wanted = law.corrected(old @entries, index, entry)
+  claim if fails { identical(self, old self) } else { @entries == wanted }
 
+  // No lawful correction is refused.
+  claim succeeds == law.is_lawful(wanted, (old self).rules())
   claim @rules() == (old self).rules()
 
   var entries = copy @entries
   if entry is some(new) { entries[index] = new } else { _ = entries.remove(index) }
+  prove entries == wanted
   self = Ledger.replay(@rules(), entries) catch conflict {
     has_moved_up = entry is none and conflict.number > index
     fail Conflict { ..conflict, number: conflict.number + if has_moved_up { 1 } else { 0 } }
   }
+}
+
+// Whatever has been accepted, the trip opens again under the same rules, with the same counts.
+pub proof fn always_reopens(ledger: Ledger) {
+  claim Ledger.replay(ledger.rules(), ledger.entries) == ledger
+}
+
+// The latest entry can always be deleted, so a slip never leaves the angler stuck.
+pub proof fn can_take_back(ledger: Ledger) {
+  require ledger.entries.size > 0
+  claim law.is_lawful(law.corrected(ledger.entries, ledger.entries.size - 1, none), ledger.rules())
+
+  law.was_lawful(ledger.entries, ledger.rules(), ledger.entries.size - 1)
 }
 
 fn Ledger.refusal(self, entry: Entry) -> Refusal? {
