@@ -60,13 +60,17 @@ pub spec fn is_obeyed(entries: [Entry], rule: Rule) -> Bool {
     and not keeps_protected_fish(last, rule)
 }
 
-// Whether this is the rule for the very species that the entry is about.
-pub spec fn names_species(rule: Rule, entry: Entry) -> Bool {
-  rule.scope is :species(_) and match entry {
-    :caught(fish) => fish.species == rule.name
-    :removed(removal) => removal.species == rule.name
+pub spec fn is_about(entry: Entry, species: Str) -> Bool {
+  match entry {
+    :caught(fish) => fish.species == species
+    :removed(removal) => removal.species == species
     :next_day => false
   }
+}
+
+// Whether this is the rule for the very species that the entry is about.
+pub spec fn names_species(rule: Rule, entry: Entry) -> Bool {
+  rule.scope is :species(_) and is_about(entry, rule.name)
 }
 
 // A fish of a species that the rules don't name would count toward no limit.

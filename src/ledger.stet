@@ -17,8 +17,52 @@ pub type Refusal =
   | possession_limit(name: Text, limit: Int)
   | too_few_held(species: Text, held: Int)
 
+// Whether all that the refusal says is so, of an entry that would follow `earlier`.
+spec fn Refusal.is_true(self, earlier: [Entry], entry: Entry, rules: [Rule]) -> Bool {
+  if self is :unknown_species(species) {
+    law.is_about(entry, species) and not law.is_named(entry, rules)
+  } else {
+    any rule in rules { @cites(rule, earlier, entry) }
+  }
+}
+
+// Whether the refusal quotes this rule correctly, and the entry would break the part that's quoted.
+spec fn Refusal.cites(self, rule: Rule, earlier: [Entry], entry: Entry) -> Bool {
+  match self {
+    :unknown_species(_) => false
+    :in_slot(species, slot) => species == rule.name
+      and rule.scope is :species(slots)
+      and slots.has(slot)
+      and entry is :caught(fish)
+      and fish.fate is :kept
+      and fish.species == species
+      and slot.shortest <= fish.length <= slot.longest
+    :daily_limit(name, limit) =>
+      name == rule.name and rule.daily == limit and law.kept_today(earlier + [entry], rule) > limit
+    :possession_limit(name, limit) => name == rule.name
+      and rule.possession == limit
+      and law.in_possession(earlier + [entry], rule) > limit
+    :too_few_held(name, held) => name == rule.name
+      and held == law.in_possession(earlier, rule)
+      and law.in_possession(earlier + [entry], rule) < 0
+  }
+}
+
+proof fn true_refusal_is_deserved(refusal: Refusal, earlier: [Entry], entry: Entry, rules: [Rule]) {
+  require refusal.is_true(earlier, entry, rules)
+  claim not law.is_lawful(earlier + [entry], rules)
+}
+
 // The first entry of a list that breaks a rule. They're numbered from 1.
 pub data Conflict { number: Int, entry: Entry, refusal: Refusal }
+
+// Whether the conflict's entry is at this index, is the first to break a rule, and breaks that one.
+pub spec fn Conflict.is_at(self, index: Int, entries: [Entry], rules: [Rule]) -> Bool {
+  0 <= index < entries.size
+    and entries[index] == @entry
+    and law.is_lawful(entries[..index], rules)
+    and @refusal.is_true(entries[..index], @entry, rules)
+}
 
 pub type Ledger { pub readonly entries: List<Entry>, pub readonly tallies: List<Tally> }
   // The running counts are what the entries add up to.
@@ -37,6 +81,7 @@ pub fn Ledger.new(rules: [Rule]) -> Ledger {
 pub fn Ledger.replay(rules: [Rule], entries: [Entry]) -> Ledger {
   claim succeeds == law.is_lawful(entries, rules)
   claim if succeeds { result.entries == entries and result.rules() == rules }
+  claim if fails Conflict(found) { found.is_at(found.number - 1, entries, rules) }
 
   var ledger = Ledger.new(rules)
   for index, entry in entries {
@@ -68,6 +113,7 @@ pub fn Ledger.record(edit self, entry: Entry) {
 
   // Nothing lawful is refused.
   claim succeeds == (old self).allows(entry)
+  claim if fails Refusal(refusal) { refusal.is_true(@entries, entry, @rules()) }
   claim @rules() == (old self).rules()
 
   if @refusal(entry) is some(refusal) { fail refusal }
@@ -92,10 +138,36 @@ pub fn Ledger.correct(edit self, index: Int, entry: Entry?) {
   claim succeeds == law.is_lawful(wanted, (old self).rules())
   claim @rules() == (old self).rules()
 
+  // The entry that's blamed has the number that the angler sees, since nothing was deleted.
+  claim if fails Conflict(found) {
+    if entry is none {
+      found.number > index + 1
+        and found.is_at(found.number - 2, wanted, @rules())
+        and found.entry == @entries[found.number - 1]
+    } else {
+      found.number > index and found.is_at(found.number - 1, wanted, @rules())
+    }
+  }
+
   var entries = copy @entries
   if entry is some(new) { entries[index] = new } else { _ = entries.remove(index) }
   prove entries == wanted
   self = Ledger.replay(@rules(), entries) catch conflict {
+    // The entries before the one that changes were lawful, and still are.
+    prove conflict.number > index by {
+      prove law.is_lawful(@entries, @rules())
+      if conflict.number <= index {
+        law.was_lawful(@entries, @rules(), conflict.number)
+        prove @entries[..conflict.number] == entries[..conflict.number - 1] + [conflict.entry]
+        true_refusal_is_deserved(
+          conflict.refusal,
+          entries[..conflict.number - 1],
+          conflict.entry,
+          @rules(),
+        )
+      }
+    }
+
     has_moved_up = entry is none and conflict.number > index
     fail Conflict { ..conflict, number: conflict.number + if has_moved_up { 1 } else { 0 } }
   }
@@ -116,9 +188,14 @@ pub proof fn can_take_back(ledger: Ledger) {
 
 fn Ledger.refusal(self, entry: Entry) -> Refusal? {
   claim (result is none) == @allows(entry)
+  claim if result is some(refusal) { refusal.is_true(@entries, entry, @rules()) }
 
   prove every tally in @tallies {
     (tally.refusal(entry) is none) == law.is_obeyed(@entries + [entry], tally.rule)
+  }
+
+  prove every tally in @tallies {
+    if tally.refusal(entry) is some(refusal) { refusal.cites(tally.rule, @entries, entry) }
   }
 
   species = try entry.species()

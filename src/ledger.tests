@@ -92,6 +92,18 @@ test "a misspelt species can't get in by a correction or a saved trip" {
   expect Ledger.replay(ledger.rules(), [keep("walleye"), misspelt]) fails conflict
 }
 
+test "a refusal names the slot that the fish is in, and the group that's full" {
+  var ledger = Ledger.new(rules_file.parse("""
+    species pike: slot 0-10, slot 20-30
+    species perch: daily 5
+    group wide = pike + perch: daily 3, possession 3
+    group narrow = perch: possession 1
+    """))
+  expect ledger.record(keep("pike", 25)) fails :in_slot("pike", Slot { shortest: 20, longest: 30 })
+  ledger.record(keep("perch"))
+  expect ledger.record(keep("perch")) fails :possession_limit("narrow", 1)
+}
+
 test "an entry that a later one relies on can't be deleted" {
   var ledger =
     ledger_with([keep("walleye"), keep("walleye"), :next_day, keep("walleye"), eat(3, "walleye")])
