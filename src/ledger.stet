@@ -95,7 +95,7 @@ pub fn Ledger.replay(rules: [Rule], entries: [Entry]) -> Ledger {
   ledger
 }
 
-fn Ledger.rules(self) -> List<Rule> {
+pub fn Ledger.rules(self) -> List<Rule> {
   // The other claims rest on this function, so it mustn't lose or alter a rule.
   claim result.size == @tallies.size and every i, tally in @tallies { result[i] == tally.rule }
 

@@ -4,12 +4,17 @@ import io
 import screen_io
 import system
 import terminal
+import user
 import ./input
 import ./report
 import ./rules { Rule }
 import ./rules_file
 import ./session { Session }
 import ./trip_file { TripFile, Unusable }
+
+// Only the function that saves a checked ledger writes a file. What the user's pager does is up to
+// it.
+claim never uses files except [files.read, TripFile.update, user.any_pager]
 
 // Logs a fishing trip's catches, and refuses any that would break a limit.
 data Options {

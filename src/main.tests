@@ -2,7 +2,7 @@
 import extra/tui
 import server/scenarios {
   HostProcess, becomes_true, start_command, CommandResult, check_all_or_nothing, check_concurrent,
-  read_file, run_command, write_file,
+  power_loss, read_file, run_command, write_file,
 }
 
 const season = """
@@ -134,6 +134,18 @@ test "a trip isn't opened under rules that it breaks" with scenarios {
       "these rules don't fit the saved trip, since #1, walleye 17.5 kept, would break a rule: "
         + "the slot protects walleye from 17 to 18"
     )
+  })
+}
+
+test "a trip with a misspelt species isn't opened, and isn't overwritten" with scenarios {
+  misspelt = one_walleye.replace("walleye", "waleye")
+  with_tool(() => {
+    write_file("trip", misspelt)
+    expect run_command("rules trip", input: "delete 1") == fatal(
+      "these rules don't fit the saved trip, since #1, waleye 17.5 kept, would break a rule: "
+        + "the rules have no species 'waleye'"
+    )
+    expect read_file("trip") == misspelt
   })
 }
 
@@ -272,6 +284,32 @@ test "a dumb terminal gets plain lines" with scenarios {
     press(app, "sauger 12 kept\r", "Logged #1: sauger 12 kept")
     app.type_text("quit\r")
     expect app.wait_for_exit(1s) == 0
+  })
+}
+
+test "a line that was answered outlasts a power cut in the same session" with scenarios {
+  (line, answer, listed) = each(
+    ("sauger 12 kept", "Logged #2", "  #1  walleye 17.5 kept\n  #2  sauger 12 kept"),
+    ("fix 1 sauger 12 kept", "Fixed #1", "  #1  sauger 12 kept"),
+    ("delete 1", "Deleted #1", ""),
+  )
+  with_tool(() => {
+    _ = answers("walleye 17.5 kept")
+    press(start_at_terminal(), "{line}\r", answer)
+    power_loss()
+    expect answers("ledger").filter(row => row.contains("#")).join("\n") == listed
+  })
+}
+
+test "a trip that's spoiled during a session stops it, and isn't overwritten" with scenarios {
+  spoiled = each("", one_walleye.replace("17.5", "22.5"), one_walleye.replace("walleye", "waleye"))
+  with_tool(() => {
+    app = start_at_terminal()
+    press(app, "sauger 12 kept\r", "Logged #1")
+    write_file("trip", spoiled)
+    app.type_text("next day\r")
+    expect app.wait_for_exit(1s) == 2
+    expect read_file("trip") == spoiled
   })
 }
 

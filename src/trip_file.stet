@@ -3,6 +3,7 @@
 import io
 import json { Json }
 import ./entry { Entry }
+import ./law
 import ./ledger { Conflict, Ledger }
 import ./rules { Rule }
 
@@ -26,13 +27,27 @@ pub fn TripFile.update<E>(self, change: readonly fn(edit Ledger) -> Text fails E
   io.update(@path, contents => {
     var ledger = if contents is some(saved) { decode(saved, @rules) } else { Ledger.new(@rules) }
     answer = change(edit ledger)
-    json.encode(SavedTrip { entries: ledger.entries }).into_bytes()
+    encode(ledger)
   })
 
   answer
 }
 
+fn encode(ledger: Ledger) -> List<u8> {
+  json.encode(SavedTrip { entries: ledger.entries }).into_bytes()
+}
+
 fn decode(saved: [u8], rules: [Rule]) -> Ledger {
+  claim if json.decode_saved<SavedTrip>(saved) returns trip {
+    succeeds == law.is_lawful(trip.entries, rules)
+      and if succeeds { result.entries == trip.entries and result.rules() == rules }
+  } else {
+    fails
+  }
+
   trip = json.decode_saved<SavedTrip>(saved) catch e { fail Unusable.damaged("{e}") }
   Ledger.replay(rules, trip.entries) catch conflict { fail Unusable.against_the_rules(conflict) }
 }
+
+// What's saved opens again under the same rules, with every entry and the same counts.
+pub proof fn reads_back(ledger: Ledger) { claim decode(encode(ledger), ledger.rules()) == ledger }
