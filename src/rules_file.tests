@@ -1,3 +1,5 @@
+import ./rules { Length, Scope }
+
 test "species, slots and groups are read" {
   text = """
     # The season's rules
@@ -49,4 +51,137 @@ test "a damaged file is read or refused, and never panics" (position: u16, new_t
   text = "species a: daily 1, possession 2, slot 3-4.5\ngroup g = a: daily 1"
   at = Int(position) % text.size
   _ = parse("{text[..at]}{new_text}{text[at + 1..]}") catch _ {}
+}
+
+// Drawn seasons. Each is written out as a person might, and has to be read as the same rules. Some
+// names begin with another, or hold words and signs that the file also uses.
+table Name   | written: Str         | stored: Str {
+  pike       | "pike"               | "pike"
+  pike_perch | "Pike-Perch"         | "pike-perch"
+  trout      | "trout"              | "trout"
+  lake_trout | "LAKE \t trout"      | "lake trout"
+  dore       | "Dore\u{301} jaune"  | "doré jaune"
+  zone       | "bass, daily zone 2" | "bass, daily zone 2"
+}
+
+type Thousandths = Int where 0 <= it <= 2_000_000
+type Term = daily(Limit) | possession(Limit) | slot(Thousandths, Thousandths)
+
+data Layout { is_upper: Bool, is_spaced: Bool, has_zeros: Bool, has_comment: Bool, is_crlf: Bool }
+
+// It's a group if it has members.
+data Draft { name: Name, members: List<Name>, terms: List<Term>, layout: Layout }
+
+// A rule, and the parts of the line that says it.
+data Line { rule: Rule, heading: Text, terms: List<Text> = [], layout: Layout }
+
+fn Layout.sign(self, sign: Str) -> Text {
+  if @is_spaced { " \t{sign}  " } else { sign }
+}
+
+fn Layout.length(self, thousandths: Thousandths) -> Text {
+  var text = "{thousandths / 1000}.{(thousandths % 1000).zero_pad(3)}"
+  if @has_zeros { return "0{text}" }
+  while text.ends_with("0") { _ = text.pop() }
+  text.trim_suffix(".")
+}
+
+// Leaves out a term that the line can't have.
+fn Line.add(edit self, term: Term) {
+  match term {
+    :daily(limit) => if @rule.daily is none {
+      @rule.daily = limit
+      @terms.push("daily {limit}")
+    }
+    :possession(limit) => if @rule.possession is none {
+      @rule.possession = limit
+      @terms.push("possession {limit}")
+    }
+    :slot(a, b) => if edit @rule.scope is :species(slots) {
+      (low, high) = (min(a, b), max(a, b))
+      slots.push(Slot { shortest: Length.units(low), longest: Length.units(high) })
+      @terms.push("slot {@layout.length(low)}{@layout.sign("-")}{@layout.length(high)}")
+    }
+  }
+}
+
+fn Line.text(self) -> Text {
+  terms = if @terms.is_empty() { "no limit" } else { @terms.join(@layout.sign(",")) }
+  text = "{@layout.sign("")}{@heading}{@layout.sign(":")}{terms}"
+  comment = if @layout.has_comment { "# was: daily 99, slot 1-2" } else { "" }
+  ending = if @layout.is_crlf { "\r\n" } else { "\n" }
+  "{if @layout.is_upper { text.upper_ascii() } else { text }}{comment}{ending}"
+}
+
+// Leaves out a name that's taken, and a member that's repeated or isn't a species above.
+fn lines_of(drafts: [Draft]) -> List<Line> {
+  var lines = List<Line>(), species = List<Name>()
+  for index, draft in drafts {
+    var members = List<Name>()
+    for member in draft.members {
+      if species.has(member) { members.push_unique(member) }
+    }
+
+    layout = draft.layout
+    var line = if members.is_empty() {
+      if species.has(draft.name) { continue }
+      species.push(draft.name)
+      rule = Rule { name: draft.name.stored, scope: :species([]) }
+      Line { rule, heading: "species {draft.name.written}", layout }
+    } else {
+      scope: Scope = :group(members.map(member => copy member.stored))
+      listed = members.map(member => copy member.written).join(layout.sign("+"))
+      heading = "group {draft.name.written} {index}{layout.sign("=")}{listed}"
+      Line { rule: Rule { name: "{draft.name.stored} {index}", scope }, heading, layout }
+    }
+
+    for term in draft.terms { line.add(term) }
+    lines.push(line)
+  }
+
+  lines
+}
+
+type Drafts = List<Draft> where it.size >= 1
+
+test "every limit, slot and member of a drawn season is read as written" (drafts: Drafts) {
+  lines = lines_of(drafts)
+  between = each("", " \n", "# species pike: daily 99\n")
+  text = lines.map(line => line.text()).join(between)
+  expect parse(each(text, text.trim_end())) == lines.map(line => line.rule)
+}
+
+const bad_terms: List<Text> = [
+  "",
+  "no limit, no limit",
+  "dialy 3",
+  "daily",
+  "daily3",
+  "daily -1",
+  "possession 2.5",
+  "possession 1 000",
+  "possession 1,000",
+  "daily 1, daily 1",
+  "possession 1, possession 2",
+  "slot 9",
+  "slot 9-",
+  "slot -9",
+  "slot 9-8",
+  "slot 1-2-3",
+  "slot 1-2.0005",
+  "slot 19,5-28",
+]
+
+// A term that was skipped would be a limit that isn't enforced.
+test "a bad term anywhere in a drawn season is refused, with its line" (
+  drafts: Drafts,
+  which_line: u8,
+  which_term: u8,
+) {
+  var lines = lines_of(drafts)
+  index = Int(which_line) % lines.size
+  edit terms = lines[index].terms
+  terms.insert(Int(which_term) % (terms.size + 1), bad_terms[each(0..bad_terms.size)])
+  expect parse(lines.map(line => line.text()).join("")) fails :in_line(number, _)
+    and number == index + 1
 }
