@@ -4,6 +4,7 @@ import server/scenarios {
   HostProcess, becomes_true, start_command, CommandResult, check_all_or_nothing, check_concurrent,
   power_loss, read_file, run_command, write_file,
 }
+import ./model { Model, Step }
 
 const season = """
   species walleye: daily 2, possession 3, slot 19.5-28
@@ -313,116 +314,14 @@ test "a trip that's spoiled during a session stops it, and isn't overwritten" wi
   })
 }
 
-// A slow model of the spec, which shares no code with the program. Its limits are small, so that
-// short trips reach them.
-const tight_season = """
-  species bass: daily 1, possession 2, slot 12-15
-  species crappie: daily 2, possession 2
-  group panfish = bass + crappie: daily 2, possession 3
-  """
-
-type Kind = bass | crappie
-type Inches = Int where 11 <= it <= 16
-type Few = Int where 1 <= it <= 2
-type Position = Int where 0 <= it <= 5
-type Event = keep(Kind, Inches) | keep_small(Kind) | release(Kind, Inches) | eat(Kind, Few) | sleep
-type Step = add(Event) | add_then_sleep(Event) | fix(Position, Event) | delete(Position)
-
-data ModelLimit { name: Text, kinds: List<Kind>, daily: Int, possession: Int }
-
-const model_limits: List<ModelLimit> = [
-  ModelLimit { name: "bass", kinds: [:bass], daily: 1, possession: 2 },
-  ModelLimit { name: "crappie", kinds: [:crappie], daily: 2, possession: 2 },
-  ModelLimit { name: "panfish", kinds: [:bass, :crappie], daily: 2, possession: 3 },
-]
-
-fn Event.typed(self) -> Text {
-  match self {
-    :keep(kind, inches) => "{kind.name} {inches} kept"
-    :keep_small(kind) => "{kind.name} 9 kept"
-    :release(kind, inches) => "{kind.name} {inches} released"
-    :eat(kind, count) => "ate {count} {kind.name}"
-    :sleep => "next day"
-  }
-}
-
-// Returns the fish kept today, and those in the cooler.
-fn model_counts(trip: [Event], kinds: [Kind]) -> (Int, Int) {
-  var today = 0, cooler = 0
-  for event in trip {
-    match event {
-      :keep(kind, _) | :keep_small(kind) => if kinds.has(kind) {
-        (today, cooler) = (today + 1, cooler + 1)
-      }
-      :eat(kind, count) => if kinds.has(kind) { cooler -= count }
-      :release(_, _) => {}
-      :sleep => today = 0
-    }
-  }
-
-  (today, cooler)
-}
-
-fn model_allows(trip: [Event]) -> Bool {
-  for index, event in trip {
-    if event is :keep(:bass, 12..=15) { return false }
-    for limit in model_limits {
-      (today, cooler) = model_counts(trip[..index + 1], limit.kinds)
-      if today > limit.daily or cooler > limit.possession or cooler < 0 { return false }
-    }
-  }
-
-  true
-}
-
-type Model { trip: List<Event> = [], typed: Text = "", accepted: List<Bool> = [] }
-
-// Types a line that would make the trip `wanted`, which is none if it names no entry.
-fn Model.type_line(edit self, line: Str, wanted: List<Event>?) {
-  @typed.add("{line}\n")
-  if wanted is some(trip) and model_allows(trip) {
-    @trip = trip
-    @accepted.push(true)
-  } else {
-    @accepted.push(false)
-  }
-}
-
-fn Model.add(edit self, event: Event) { @type_line(event.typed(), @trip + [event]) }
-
-fn Model.spliced(self, number: Int, events: [Event]) -> List<Event>? {
-  if 1 <= number <= @trip.size { @trip[..number - 1] + events + @trip[number..] } else { none }
-}
-
-fn Model.status_row(self, limit: ModelLimit) -> Text {
-  (today, cooler) = model_counts(@trip, limit.kinds)
-  row = "{limit.name} today {today} of {limit.daily}, {limit.daily - today} left "
-    + "possession {cooler} of {limit.possession}, {limit.possession - cooler} left"
-  [kind] = limit.kinds else return row
-  var more = List<Event>()
-  while model_allows(@trip + more + [Event.keep_small(kind)]) { more.push(:keep_small(kind)) }
-  "{row} may keep {more.size}"
+fn check_against(expected: Model) {
+  with_tool(() => {
+    write_file("rules", expected.rules_text())
+    expected.expect_answers(answers(expected.typed()))
+    expected.expect_ledger(answers("ledger"))
+  })
 }
 
 test "any trip is answered as the model says" (steps: List<Step>) with scenarios {
-  var model = Model {}
-  for step in steps {
-    match step {
-      :add(event) => model.add(event)
-      :add_then_sleep(event) => for next in [event, :sleep] { model.add(next) }
-      :fix(n, event) => model.type_line("fix {n} {event.typed()}", model.spliced(n, [event]))
-      :delete(n) => model.type_line("delete {n}", model.spliced(n, []))
-    }
-  }
-
-  with_tool(() => {
-    write_file("rules", tight_season)
-    verdicts = answers(model.typed).filter(line => line.contains(":"))
-    expect verdicts.map(line => not line.starts_with("Refused")) == model.accepted
-
-    shown = answers("ledger").map(line => line.words().list().join(" "))
-    expect shown.filter(line => line.starts_with("#"))
-      == List.filled_by(model.trip.size, i => "#{i + 1} {model.trip[i].typed()}")
-    expect shown.last_items(3) == model_limits.map(limit => model.status_row(limit))
-  })
+  check_against(Model(model.tight_season, steps))
 }

@@ -1,0 +1,257 @@
+// A slow model of the spec, which shares no code with the program. It works out the answer to each
+// line by counting the whole trip again.
+
+pub table Kind | written: Str {
+  bass         | "bass"
+  crappie      | "crappie"
+}
+
+type Inches = Int where 11 <= it <= 16
+type Few = Int where 1 <= it <= 2
+type Position = Int where 0 <= it <= 5
+
+// A small fish is below every slot.
+pub type Event =
+  | keep(Kind, Inches)
+  | keep_small(Kind)
+  | release(Kind, Inches)
+  | eat(Kind, Few)
+  | give(Kind, Few)
+  | sleep
+
+pub type Step =
+  | add(Event)
+  | add_then_sleep(Event)
+  | fix(Position, Event)
+  | delete(Position)
+  | status
+
+fn Event.typed(self) -> Text {
+  match self {
+    :keep(kind, inches) => "{kind.written} {inches} kept"
+    :keep_small(kind) => "{kind.written} 9 kept"
+    :release(kind, inches) => "{kind.written} {inches} released"
+    :eat(kind, count) => "ate {count} {kind.written}"
+    :give(kind, count) => "gave {count} {kind.written}"
+    :sleep => "next day"
+  }
+}
+
+fn Event.kind(self) -> Kind? {
+  match self {
+    :keep(kind, _) | :keep_small(kind) | :release(kind, _) | :eat(kind, _) | :give(kind, _) => kind
+    :sleep => none
+  }
+}
+
+// One line of the rules.
+pub data Regulation {
+  name: Text,
+  kinds: List<Kind>,
+  is_group: Bool = false,
+  daily: Int? = none,
+  possession: Int? = none,
+  slots: List<(Int, Int)> = [],
+}
+
+// Its limits are small, so that short trips reach them.
+pub const tight_season: List<Regulation> = [
+  Regulation { name: "bass", kinds: [:bass], daily: 1, possession: 2, slots: [(12, 15)] },
+  Regulation { name: "crappie", kinds: [:crappie], daily: 2, possession: 2 },
+  Regulation { name: "panfish", kinds: [:bass, :crappie], is_group: true, daily: 2, possession: 3 },
+]
+
+fn Regulation.written(self) -> Text {
+  var terms = List<Text>()
+  if @daily is some(limit) { terms.push("daily {limit}") }
+  if @possession is some(limit) { terms.push("possession {limit}") }
+  for (low, high) in @slots { terms.push("slot {low}-{high}") }
+  if terms.is_empty() { terms.push("no limit") }
+  members = @kinds.map(kind => copy kind.written).join(" + ")
+  heading = if @is_group { "group {@name} = {members}" } else { "species {@name}" }
+  "{heading}: {terms.join(", ")}"
+}
+
+// Returns the fish kept today, and those in the cooler.
+fn Regulation.counts(self, trip: [Event]) -> (Int, Int) {
+  var today = 0, cooler = 0
+  for event in trip {
+    match event {
+      :keep(kind, _) | :keep_small(kind) => if @kinds.has(kind) {
+        (today, cooler) = (today + 1, cooler + 1)
+      }
+      :eat(kind, count) | :give(kind, count) => if @kinds.has(kind) { cooler -= count }
+      :release(_, _) => {}
+      :sleep => today = 0
+    }
+  }
+
+  (today, cooler)
+}
+
+// What the program should print for a line. If several rules are broken it may name any of them, so
+// there's a choice of first lines.
+data Answer { line: Text, first_lines: List<Text>, rest: List<Text> = [] }
+
+pub type Model { season: List<Regulation>, trip: List<Event> = [], answers: List<Answer> = [] }
+
+pub fn Model.new(take season: List<Regulation>, steps: [Step]) -> Model {
+  var model = Model { season }
+  for step in steps {
+    match step {
+      :add(event) => model.add(event)
+      :add_then_sleep(event) => for next in [event, :sleep] { model.add(next) }
+      :fix(number, event) => model.correct("fix {number} {event.typed()}", number, [event])
+      :delete(number) => model.correct("delete {number}", number, [])
+      :status => {
+        status = model.status()
+        model.answers.push(Answer {
+          line: "status",
+          first_lines: [status[0]],
+          rest: copy status[1..],
+        })
+      }
+    }
+  }
+
+  model
+}
+
+pub fn Model.rules_text(self) -> Text { @season.map(rule => rule.written()).join("\n") }
+
+pub fn Model.typed(self) -> Text { @answers.map(answer => answer.line).join("\n") }
+
+// Expects the whole output of the lines that were typed, apart from how its columns are spaced.
+pub fn Model.expect_answers(self, output: [Text]) {
+  var at = 0
+  for answer in @answers {
+    shown = output[at..].first_items(1 + answer.rest.size).map(line => single_spaced(line))
+    expect shown.first() is some(first) and answer.first_lines.has(first)
+    expect (answer.line, copy shown[1..]) == (answer.line, answer.rest)
+    at += shown.size
+  }
+
+  expect at == output.size
+}
+
+pub fn Model.expect_ledger(self, output: [Text]) {
+  var lines: List<Text> = ["Day 1"]
+  for index, event in @trip {
+    lines.push("#{index + 1} {event.typed()}")
+    if event is :sleep { lines.extend(["", day_of(@trip[..index + 1])]) }
+  }
+
+  lines.extend(["", "What remains"])
+  expect output.map(line => single_spaced(line)) == lines + @rows(none)
+}
+
+fn single_spaced(line: Str) -> Text { line.words().list().join(" ") }
+
+fn Model.add(edit self, event: Event) {
+  line = event.typed()
+  reasons = @broken_by(@trip, event)
+  if not reasons.is_empty() {
+    refusals = reasons.map(reason => "Refused: {reason}.")
+    return @answers.push(Answer { line, first_lines: refusals, rest: @rows(event.kind()) })
+  }
+
+  @trip.push(event)
+  rest = if event is :sleep { @status() } else { @rows(event.kind()) }
+  @answers.push(Answer { line, first_lines: ["Logged #{@trip.size}: {line}"], rest })
+}
+
+// Puts one event, or none, in place of the one that has this number.
+fn Model.correct(edit self, line: Str, number: Int, events: [Event]) {
+  if number < 1 or number > @trip.size {
+    return @answers.push(Answer { line, first_lines: ["Refused: there's no entry #{number}."] })
+  }
+
+  wanted = @trip[..number - 1] + events + @trip[number..]
+  var numbers = List.filled_by(@trip.size, index => index + 1)
+  if events.is_empty() { _ = numbers.remove(number - 1) }
+  for index, event in wanted {
+    reasons = @broken_by(wanted[..index], event)
+    if reasons.is_empty() { continue }
+    blamed = "#{numbers[index]}, {event.typed()}"
+    refusals = reasons.map(reason => "Refused: {blamed}, would break a rule: {reason}.")
+    return @answers.push(Answer { line, first_lines: refusals, rest: @rows(event.kind()) })
+  }
+
+  was = @trip[number - 1].typed()
+  first = match events {
+    [event] => "Fixed #{number}: {event.typed()} (it was {was})"
+    _ if number == @trip.size => "Deleted #{number}: {was}"
+    else => "Deleted #{number}: {was} (later entries move up)"
+  }
+
+  @trip = wanted
+  @answers.push(Answer { line, first_lines: [first], rest: @status() })
+}
+
+// Every rule that the event would break, if it came after `earlier`.
+fn Model.broken_by(self, earlier: [Event], event: Event) -> List<Text> {
+  var reasons = List<Text>()
+  if event.kind() is some(kind) and not @season.any(rule => rule.name == kind.written) {
+    reasons.push("the rules have no species '{kind.written}'")
+  }
+
+  for rule in @season {
+    for (low, high) in rule.slots {
+      if event is :keep(kind, inches) and rule.kinds.has(kind) and low <= inches <= high {
+        reasons.push("the slot protects {rule.name} from {low} to {high}")
+      }
+    }
+
+    (today, cooler) = rule.counts(earlier + [event])
+    if rule.daily is some(limit) and today > limit {
+      reasons.push("the daily limit for {rule.name} is {limit}")
+    }
+
+    if rule.possession is some(limit) and cooler > limit {
+      reasons.push("the possession limit for {rule.name} is {limit}")
+    }
+
+    if cooler < 0 {
+      reasons.push("you have {rule.counts(earlier).1} {rule.name} in possession")
+    }
+  }
+
+  reasons
+}
+
+fn day_of(trip: [Event]) -> Text { "Day {1 + trip.count(event => event is :sleep)}" }
+
+fn Model.status(self) -> List<Text> { [day_of(@trip)] + @rows(none) }
+
+// What remains under the rules for one kind, or under all of them.
+fn Model.rows(self, kind: Kind?) -> List<Text> {
+  @season.filter(rule => kind.map(one => rule.kinds.has(one)) else true).map(rule => @row(rule))
+}
+
+fn Model.row(self, rule: Regulation) -> Text {
+  (today, cooler) = rule.counts(@trip)
+  row = "{rule.name} today {used(today, rule.daily)} possession {used(cooler, rule.possession)}"
+  if not rule.is_group and @may_keep(rule.kinds[0]) is some(more) {
+    "{row} may keep {more}"
+  } else {
+    row
+  }
+}
+
+fn used(count: Int, limit: Int?) -> Text {
+  most = limit else return "{count}, no limit"
+  "{count} of {most}, {most - count} left"
+}
+
+const largest_limit = 3
+
+// Keeps fish until one is refused. Returns none if none ever would be.
+fn Model.may_keep(self, kind: Kind) -> Int? {
+  var trip = copy @trip
+  for more in 0..=largest_limit {
+    if not @broken_by(trip, :keep_small(kind)).is_empty() { return more }
+    trip.push(:keep_small(kind))
+  }
+
+  none
+}
