@@ -4,7 +4,7 @@ import server/scenarios {
   HostProcess, becomes_true, start_command, CommandResult, check_all_or_nothing, check_concurrent,
   power_loss, read_file, run_command, write_file,
 }
-import ./model { Model, Step }
+import ./model { DrawnSeason, Model, Step }
 
 const season = """
   species walleye: daily 2, possession 3, slot 19.5-28
@@ -324,4 +324,9 @@ fn check_against(expected: Model) {
 
 test "any trip is answered as the model says" (steps: List<Step>) with scenarios {
   check_against(Model(model.tight_season, steps))
+}
+
+test "any trip in any season is answered as the model says" (drawn: DrawnSeason, steps: List<Step>)
+    with scenarios {
+  check_against(Model(drawn.regulations(), steps))
 }

@@ -4,6 +4,7 @@
 pub table Kind | written: Str {
   bass         | "bass"
   crappie      | "crappie"
+  rock_bass    | "rock bass"
 }
 
 type Inches = Int where 11 <= it <= 16
@@ -22,6 +23,7 @@ pub type Event =
 pub type Step =
   | add(Event)
   | add_then_sleep(Event)
+  | keep_several(List<Kind>)  // This is what fills a bag in a short trip.
   | fix(Position, Event)
   | delete(Position)
   | status
@@ -60,6 +62,44 @@ pub const tight_season: List<Regulation> = [
   Regulation { name: "crappie", kinds: [:crappie], daily: 2, possession: 2 },
   Regulation { name: "panfish", kinds: [:bass, :crappie], is_group: true, daily: 2, possession: 3 },
 ]
+
+const largest_limit = 4
+
+type Bag = Int where 0 <= it <= largest_limit
+
+data Limits { daily: Bag?, possession: Bag? }
+data DrawnSpecies { limits: Limits, slots: List<(Inches, Inches)> }
+
+// Any season for the three kinds. Groups may overlap, any limit may be left out, a daily limit may
+// be above the one for possession, and the last kind may have no rule at all.
+pub data DrawnSeason {
+  bass: DrawnSpecies,
+  crappie: DrawnSpecies,
+  rock_bass: DrawnSpecies?,
+  groups: List<(Kind, List<Kind>, Limits)>,
+}
+
+pub fn DrawnSeason.regulations(self) -> List<Regulation> {
+  var season: List<Regulation> = [@bass.regulation(:bass), @crappie.regulation(:crappie)]
+  if @rock_bass is some(drawn) { season.push(drawn.regulation(:rock_bass)) }
+  named = season.map(rule => rule.kinds[0])
+  for index, (first, others, limits) in @groups.first_items(3) {
+    kinds = Set.of([first] + others).keys().filter(kind => named.has(kind))
+    if kinds.is_empty() { continue }
+    season.push(Regulation { ..limits.regulation("mix {index}", kinds), is_group: true })
+  }
+
+  season
+}
+
+fn DrawnSpecies.regulation(self, kind: Kind) -> Regulation {
+  slots = @slots.first_items(3).map(((a, b)) => (Int(min(a, b)), Int(max(a, b))))
+  Regulation { ..@limits.regulation(kind.written, [kind]), slots }
+}
+
+fn Limits.regulation(self, name: Str, kinds: [Kind]) -> Regulation {
+  Regulation { name, kinds, daily: @daily, possession: @possession }
+}
 
 fn Regulation.written(self) -> Text {
   var terms = List<Text>()
@@ -101,6 +141,7 @@ pub fn Model.new(take season: List<Regulation>, steps: [Step]) -> Model {
     match step {
       :add(event) => model.add(event)
       :add_then_sleep(event) => for next in [event, :sleep] { model.add(next) }
+      :keep_several(kinds) => for kind in kinds.first_items(4) { model.add(:keep_small(kind)) }
       :fix(number, event) => model.correct("fix {number} {event.typed()}", number, [event])
       :delete(number) => model.correct("delete {number}", number, [])
       :status => {
@@ -242,8 +283,6 @@ fn used(count: Int, limit: Int?) -> Text {
   most = limit else return "{count}, no limit"
   "{count} of {most}, {most - count} left"
 }
-
-const largest_limit = 3
 
 // Keeps fish until one is refused. Returns none if none ever would be.
 fn Model.may_keep(self, kind: Kind) -> Int? {
