@@ -48,11 +48,6 @@ spec fn Refusal.cites(self, rule: Rule, earlier: [Entry], entry: Entry) -> Bool 
   }
 }
 
-proof fn true_refusal_is_deserved(refusal: Refusal, earlier: [Entry], entry: Entry, rules: [Rule]) {
-  require refusal.is_true(earlier, entry, rules)
-  claim not law.is_lawful(earlier + [entry], rules)
-}
-
 // The first entry of a list that breaks a rule. They're numbered from 1.
 pub data Conflict { number: Int, entry: Entry, refusal: Refusal }
 
@@ -88,7 +83,6 @@ pub fn Ledger.replay(rules: [Rule], entries: [Entry]) -> Ledger {
     invariant ledger.entries == entries[..index] and ledger.rules() == rules
 
     proof law.was_lawful(entries, rules, index + 1)
-    prove ledger.entries + [entry] == entries[..index + 1]
     ledger.record(entry) catch refusal { fail Conflict { number: index + 1, entry, refusal } }
   }
 
@@ -151,21 +145,10 @@ pub fn Ledger.correct(edit self, index: Int, entry: Entry?) {
 
   var entries = copy @entries
   if entry is some(new) { entries[index] = new } else { _ = entries.remove(index) }
-  prove entries == wanted
   self = Ledger.replay(@rules(), entries) catch conflict {
     // The entries before the one that changes were lawful, and still are.
     prove conflict.number > index by {
-      prove law.is_lawful(@entries, @rules())
-      if conflict.number <= index {
-        law.was_lawful(@entries, @rules(), conflict.number)
-        prove @entries[..conflict.number] == entries[..conflict.number - 1] + [conflict.entry]
-        true_refusal_is_deserved(
-          conflict.refusal,
-          entries[..conflict.number - 1],
-          conflict.entry,
-          @rules(),
-        )
-      }
+      if conflict.number <= index { law.was_lawful(@entries, @rules(), conflict.number) }
     }
 
     has_moved_up = entry is none and conflict.number > index
@@ -182,8 +165,6 @@ pub proof fn always_reopens(ledger: Ledger) {
 pub proof fn can_take_back(ledger: Ledger) {
   require ledger.entries.size > 0
   claim law.is_lawful(law.corrected(ledger.entries, ledger.entries.size - 1, none), ledger.rules())
-
-  law.was_lawful(ledger.entries, ledger.rules(), ledger.entries.size - 1)
 }
 
 fn Ledger.refusal(self, entry: Entry) -> Refusal? {
