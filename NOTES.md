@@ -22,6 +22,9 @@
 - A released fish counts toward nothing, whatever its length.
 - A species that the rules don't name is refused, even if it was released, so that a misspelling
   can't get around a limit.
+- Any run of spaces in a name counts as one space, even the no-break kind.
+- The rules can't name a species that begins with the word `fix`, or ends with `kept` or `released`,
+  since a line about it would be misread.
 - A trip file that's damaged, or that breaks the rules, is left alone.
 - A correction is refused if the trip would then break a rule at any point, even on an earlier day.
 - Several sessions may share a trip. Each line applies to the trip as it's saved at that moment.

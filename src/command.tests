@@ -1,4 +1,5 @@
 import ./rules { Length }
+import ./rules_file
 
 expect parse("  Lake  TROUT\t22.50 Kept ")
   == :change(:record(:caught(Fish { species: "lake trout", length: 22.5, fate: :kept })))
@@ -40,4 +41,25 @@ test "an entry reads back from its line" (
 
 test "any text is read or refused, and never panics" (text: Text) {
   _ = parse(each("", "ate ", "pike 1 ") + text) catch _ {}
+}
+
+const name_words: List<Text> = [
+  "pike", "2", "fix", "delete", "next", "day", "ate", "gave", "kept", "released", "status",
+]
+
+test "any species that the rules accept can be typed" {
+  var words = List<Text>()
+  for _ in 0..each(1..=3) { words.push(name_words[each(0..name_words.size)]) }
+  species = words.join(" ")
+  rules = rules_file.parse("species {words.join(each(" ", "\u{a0}"))}: daily 1") catch _ {
+    expect words[0] == "fix" or words[words.size - 1] is "kept" | "released"
+    return
+  }
+
+  expect rules[0].name == species
+  fish: Entry = :caught(Fish { species, length: 20, fate: :kept })
+  for entry in [fish, :removed(Removal { species, count: 1, disposal: :ate })] {
+    expect parse(entry.line()) == :change(:record(entry))
+    expect parse("fix 1 {entry.line()}") == :change(:fix(1, entry))
+  }
 }

@@ -2,6 +2,7 @@
 //
 //     species walleye: daily 4, possession 8, slot 19.5-28
 //     group walleye and sauger = walleye + sauger: daily 6, possession 12
+import ./entry { Fate }
 import ./rules { Limit, Rule, Slot }
 import ./words { parse_length, parse_name }
 
@@ -28,7 +29,7 @@ pub fn parse(text: Str) -> List<Rule> {
 fn parse_rule(line: Str, above: [Rule]) -> Rule {
   (heading, terms) = line.cut(':')
   var rule = match heading.cut(' ') {
-    ("species", some(name)) => Rule { name: checked_name(name), scope: :species([]) }
+    ("species", some(name)) => Rule { name: species_name(name), scope: :species([]) }
     ("group", some(group)) => parse_group(group, above)
     else => fail BadLine { reason: "expected 'species NAME: …' or 'group NAME = A + B: …'" }
   }
@@ -51,6 +52,17 @@ fn checked_name(text: Str) -> Text {
   if name.is_empty() { fail BadLine { reason: "a name is missing" } }
   if name.char_list().any(char => char is '=' | '+' or char.is_unsafe_to_print()) {
     fail BadLine { reason: "a name can't contain =, + or a control character" }
+  }
+
+  name
+}
+
+// A line about such a species would be read as a different command.
+fn species_name(text: Str) -> Text {
+  name = checked_name(text)
+  words = name.words().list()
+  if words[0] == "fix" or Fate.from_name(words[words.size - 1]) is not none {
+    fail BadLine { reason: "a species can't begin with 'fix', or end with 'kept' or 'released'" }
   }
 
   name

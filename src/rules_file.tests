@@ -27,6 +27,8 @@ const bad_lines: List<(Text, Text)> = [
   ("species : daily 3", "a name is missing"),
   ("species a + b: daily 3", "a name can't contain =, + or a control character"),
   ("species a\u{1b}b: daily 3", "a name can't contain =, + or a control character"),
+  ("species fix: daily 3", "a species can't begin with 'fix', or end with 'kept' or 'released'"),
+  ("species a kept: daily 3", "a species can't begin with 'fix', or end with 'kept' or 'released'"),
   ("species Pike: daily 9", "'pike' already has a rule"),
   ("species perch:", "expected 'daily N', 'possession N' or 'slot A-B', not ''"),
   ("species perch: dialy 3", "expected 'daily N', 'possession N' or 'slot A-B', not 'dialy 3'"),

@@ -3,7 +3,7 @@ import unicode
 import ./rules { Length }
 
 // Returns the one spelling of a name that's stored and compared: in lower case, with single spaces.
-pub fn parse_name(text: Str) -> Text { unicode.name_key(text).words().list().join(" ") }
+pub fn parse_name(text: Str) -> Text { unicode.words(unicode.name_key(text)).join(" ") }
 
 // Accepts only digits and a point, so that a slip such as 1e2 isn't read as a length.
 pub fn parse_length(text: Str) -> Length? {
@@ -14,6 +14,7 @@ pub fn parse_length(text: Str) -> Length? {
 pub fn length_text(length: Length) -> Text { length.text().without_trailing_zeros() }
 
 expect parse_name("  Lake \t TROUT ") == "lake trout"
+expect parse_name("lake\u{a0}trout") == "lake trout"  // as pasted from a web page
 expect parse_name("DORÉ") == parse_name("dore\u{301}")
 expect parse_length("17.125") == 17.125
 expect parse_length(each("", ".", "-3", "1e2", "17in", "1.2.3", "17.0625")) is none
