@@ -46,19 +46,40 @@ of its ends, and may be in several groups, which come after it. Lengths are in a
 to three decimals. Capitals don't matter, here or in what you type.
 
 ## What's proved
-These hold for any rules and entries, once they've been read from text, and after corrections too.
+These hold for any rules and entries, once they've been read from text, and for a trip that has been
+corrected or reopened too.
 - At no point in the trip is a species or a group over its daily or possession limit.
 - No fish inside a protected slot is in the ledger as kept.
 - Possession is the fish kept, less those eaten or given away, and is never below zero.
+- The ledger has only species that the rules name.
 - A refused entry or correction leaves the ledger unchanged, and an accepted one changes just that
   entry.
-- A new entry is refused only if it would break a rule, or names a species that the rules don't.
+- A new entry, a correction or a saved trip's list of entries is accepted exactly when the trip
+  would keep all of the above. The latest entry can always be deleted.
+- The rule that's picked for a refusal is one that the entry would really break, with its true
+  limit, slot or count. For a correction or a saved trip, the entry that's blamed is the first to
+  break a rule, under its present number.
 - The number worked out for "may keep" is the most that the limits allow.
+- The text that's made to save a ledger reads back, under the same rules, as the same ledger.
 
-Only tested are reading the rules and your lines, printing the answers (including which rule a
-refusal names), that a lawful correction is accepted, the prompt, and saving. The tests compare whole
-sessions with a slow model, cut the power during a save, and run several sessions on one trip at
-once. The pager has only been tried by hand. A saved trip is checked against the rules whenever it's
-read.
+The compiler also checks that the program writes files only through the function that saves the trip.
+That doesn't cover what your pager does.
 
-The claims are in src/ledger.stet, and src/law.stet defines their terms.
+The proofs start after the text is read, and stop before an answer is worded or a file is touched.
+They're about calls that finish, so they don't rule out a crash. The claims are in src/ledger.stet,
+src/trip_file.stet and src/main.stet, and src/law.stet defines their terms.
+
+## What's checked at run time
+A saved trip is checked against the rules whenever it's read, which is for every line that uses it.
+
+## What's only tested
+- **Reading the rules.** Drawn seasons, in various layouts, have to be read as written, and refused
+  if a bad term is put anywhere in them.
+- **Reading your lines, acting on them and wording the answers,** including the day's number and
+  what's left of each limit. A slow model (src/model.tests) gives the answer to every line of drawn
+  trips, in drawn seasons with overlapping groups, several slots and omitted limits.
+- **Saving.** The tests cut the power during a save and just after an answer, spoil the file, and
+  run several sessions on one trip at once.
+- **The prompt and the pager,** on a simulated terminal. test/pager.sh also runs real commands as
+  the pager, which quit early, are missing, fail or are killed. It's skipped without GNU `env` and
+  util-linux's `script`. Scrolling in `less` itself has only been tried by hand.
