@@ -3,7 +3,7 @@ import exec { Script }
 import extra/tui
 import server/scenarios {
   HostProcess, becomes_true, start_command, CommandResult, check_all_or_nothing, check_concurrent,
-  power_loss, read_file, run_command, write_file,
+  power_loss, read_file, remove_file, run_command, write_file,
 }
 import ./model { DrawnSeason, Model, Step }
 
@@ -312,6 +312,19 @@ test "a trip that's spoiled during a session stops it, and isn't overwritten" wi
     app.type_text("next day\r")
     expect app.wait_for_exit(1s) == 2
     expect read_file("trip") == spoiled
+  })
+}
+
+test "a trip that's moved away during a session doesn't start again with an empty bag"
+    with scenarios {
+  with_tool(() => {
+    app = start_at_terminal()
+    press(app, "walleye 15 kept\rwalleye 16 kept\r", "may keep 0")
+    remove_file("trip")
+    app.type_text("walleye 17 kept\r")
+    expect app.wait_for_exit(1s) == 2
+    expect screen(app).contains("catch-ledger: the trip's file has been moved or deleted")
+    expect read_file("trip") is none
   })
 }
 
