@@ -328,6 +328,41 @@ test "a trip that's moved away during a session doesn't start again with an empt
   })
 }
 
+// How a session comes to know that the trip has a fish.
+type Sighting = at_start | own_entry | status | refusal
+
+fn start_with_sighting(sighting: Sighting) -> HostProcess {
+  if sighting is :at_start { write_file("trip", one_walleye) }
+  app = start_at_terminal()
+  if sighting is :status | :refusal { write_file("trip", one_walleye) }
+  match sighting {
+    :at_start => {}
+    :own_entry => press(app, "walleye 17.5 kept\r", "Logged #1")
+    :status => press(app, "status\r", "today 1 of 2")
+    :refusal => press(app, "walleye 22 kept\r", "today 1 of 2")
+  }
+
+  app
+}
+
+test "no line is answered or saved once the trip that a session has seen is lost" with scenarios {
+  sighting = each(Sighting.all)
+  remains = each<Text?>(none, "", one_walleye[..30])
+  line = each("sauger 12 kept", "next day", "fix 1", "delete 1", "status", "ledger")
+  with_tool(() => {
+    app = start_with_sighting(sighting)
+    if remains is some(text) { write_file("trip", text) } else { remove_file("trip") }
+    app.type_text("{line}\r")
+    expect app.wait_for_exit(1s) == 2
+    expect screen(app).contains("> {line}\ncatch-ledger: the trip's file ")
+    expect read_file("trip") == remains
+
+    // Nothing else was lost, so the trip goes on once it's put back.
+    write_file("trip", one_walleye)
+    expect answers("walleye 16 kept")[0] == "Logged #2: walleye 16 kept"
+  })
+}
+
 const one_walleye_ledger = """
   Day 1
     #1  walleye 17.5 kept
