@@ -26,6 +26,8 @@
 - The rules can't name a species that begins with the word `fix`, or ends with `kept` or `released`,
   since a line about it would be misread.
 - A trip file that's damaged, or that breaks the rules, is left alone.
+- If the trip's file is moved or deleted during a session, the session stops at the next line that
+  needs it, and doesn't start a new trip.
 - A correction is refused if the trip would then break a rule at any point, even on an earlier day.
 - Several sessions may share a trip. Each line applies to the trip as it's saved at that moment.
 - If the pager fails, the ledger is printed without it, and the session goes on.

@@ -40,7 +40,7 @@ fn load_rules(path: Path) -> List<Rule> {
 }
 
 fn run(options: Options) -> u8 {
-  trip = TripFile { path: options.trip.path(), rules: load_rules(options.rules.path()) }
+  var trip = TripFile.new(options.trip.path(), load_rules(options.rules.path()))
   ledger = trip.load()  // A trip that can't be used is reported before anything is typed.
   var session = Session.new(trip)
   if not Terminal.is_terminal(:input) {
@@ -61,6 +61,7 @@ fn main() -> u8 {
   run(options) catch failure {
     message = match failure {
       Fatal(fatal) => fatal.message
+      Unusable(:gone) => "the trip's file has been moved or deleted. Put it back to carry on"
       Unusable(:damaged(why)) => "the trip's file is damaged, or isn't a trip: {why}"
       Unusable(:against_the_rules(conflict)) =>
         "these rules don't fit the saved trip, since {report.conflict(conflict)}"

@@ -17,7 +17,9 @@ pub type Session {
 
 pub fn Session.new(take trip: TripFile) -> Session { Session { trip } }
 
-pub fn Session.entry_lines(self) -> List<Text> { @trip.load().entries.map(entry => entry.line()) }
+pub fn Session.entry_lines(edit self) -> List<Text> {
+  @trip.load().entries.map(entry => entry.line())
+}
 
 // Returns the line that the angler has just asked to edit, if any.
 pub fn Session.take_recalled(edit self) -> Text? { @recalled.take() }

@@ -7,30 +7,46 @@ import ./law
 import ./ledger { Conflict, Ledger }
 import ./rules { Rule }
 
-pub data TripFile { path: Path, rules: List<Rule> }
+pub type TripFile { path: Path, rules: List<Rule>, has_existed: Bool = false }
 
-pub type Unusable = damaged(Text) | against_the_rules(Conflict)
+pub fn TripFile.new(take path: Path, take rules: List<Rule>) -> TripFile {
+  TripFile { path, rules }
+}
+
+pub type Unusable = gone | damaged(Text) | against_the_rules(Conflict)
 
 data SavedTrip { entries: List<Entry> }
 SavedTrip is Json { is_saved = true }
 
-// A trip that has no file yet has no entries.
-pub fn TripFile.load(self) -> Ledger {
-  saved = io.read(@path) catch io.Error { reason: :missing, .. } { return Ledger.new(@rules) }
-  decode(saved, @rules)
+pub fn TripFile.load(edit self) -> Ledger {
+  saved = io.read(@path) catch io.Error { reason: :missing, .. } { return @open(none) }
+  @open(saved)
 }
 
 // Changes the saved trip while other sessions wait, and returns the answer of `change` once it's on
 // disk. If `change` fails, nothing is saved.
-pub fn TripFile.update<E>(self, change: readonly fn(edit Ledger) -> Text fails E) -> Text {
+pub fn TripFile.update<E>(edit self, change: readonly fn(edit Ledger) -> Text fails E) -> Text {
   var answer = ""
-  io.update(@path, contents => {
-    var ledger = if contents is some(saved) { decode(saved, @rules) } else { Ledger.new(@rules) }
+  io.update(copy @path, contents => {
+    var ledger = @open(contents)
     answer = change(edit ledger)
     encode(ledger)
   })
 
+  @has_existed = true
   answer
+}
+
+// A trip that has no file yet has no entries. One that has lost its file mustn't pass for that,
+// since the angler still has its fish.
+fn TripFile.open(edit self, contents: [u8]?) -> Ledger {
+  if contents is some(saved) {
+    @has_existed = true
+    return decode(saved, @rules)
+  }
+
+  if @has_existed { fail Unusable.gone }
+  Ledger.new(@rules)
 }
 
 fn encode(ledger: Ledger) -> List<u8> {
