@@ -21,6 +21,12 @@ expect parse("\u{feff}species pike: daily 3\r\n")
 
 expect parse("# nothing yet\n") fails :no_species
 
+test "a comment ends with its line, even at a bare CR or a line separator" {
+  ending = each("\r", "\u{2028}")
+  rules = parse("species pike: daily 6  # a note{ending}group all = pike: daily 1\n")
+  expect rules.map(rule => rule.name) == ["pike", "all"]
+}
+
 const bad_lines: List<(Text, Text)> = [
   ("perch: daily 3", "expected 'species NAME: …' or 'group NAME = A + B: …'"),
   ("species perch daily 3", "expected a colon, and then the limits or 'no limit'"),
