@@ -5,7 +5,7 @@ import server/scenarios {
   HostProcess, becomes_true, start_command, CommandResult, check_all_or_nothing, check_concurrent,
   power_loss, read_file, remove_file, run_command, write_file,
 }
-import ./model { DrawnSeason, Model, Step }
+import ./model { DrawnSeason, Ending, Model, Step }
 
 const season = """
   species walleye: daily 2, possession 3, slot 19.5-28
@@ -97,6 +97,15 @@ test "a line that makes no sense is refused, and quit ends the session" with sce
     expect run_command("rules trip", input: [0xff]).stdout
       == "Refused: that line isn't UTF-8 text.\n"
     expect answers("help")[0].starts_with("walleye 17.5 kept")
+  })
+}
+
+test "lines are answered one by one, however they end" with scenarios {
+  ending = each(Ending.all)
+  input = ["sauger 12 kept", "fix 1", "next day", "quit", "next day"].join(ending.written)
+  with_tool(() => {
+    expect answers(input).filter(line => not line.starts_with(" "))
+      == ["Logged #1: sauger 12 kept", "#1 is: sauger 12 kept", "Logged #2: next day", "Day 2"]
   })
 }
 

@@ -1,3 +1,4 @@
+import ./model { Ending }
 import ./rules { Length, Scope }
 
 test "species, slots and groups are read" {
@@ -75,7 +76,7 @@ table Name   | written: Str         | stored: Str {
 type Thousandths = Int where 0 <= it <= 2_000_000
 type Term = daily(Limit) | possession(Limit) | slot(Thousandths, Thousandths)
 
-data Layout { is_upper: Bool, is_spaced: Bool, has_zeros: Bool, has_comment: Bool, is_crlf: Bool }
+data Layout { is_upper: Bool, is_spaced: Bool, has_zeros: Bool, has_comment: Bool, ending: Ending }
 
 // It's a group if it has members.
 data Draft { name: Name, members: List<Name>, terms: List<Term>, layout: Layout }
@@ -117,8 +118,7 @@ fn Line.text(self) -> Text {
   terms = if @terms.is_empty() { "no limit" } else { @terms.join(@layout.sign(",")) }
   text = "{@layout.sign("")}{@heading}{@layout.sign(":")}{terms}"
   comment = if @layout.has_comment { "# was: daily 99, slot 1-2" } else { "" }
-  ending = if @layout.is_crlf { "\r\n" } else { "\n" }
-  "{if @layout.is_upper { text.upper_ascii() } else { text }}{comment}{ending}"
+  "{if @layout.is_upper { text.upper_ascii() } else { text }}{comment}{@layout.ending.written}"
 }
 
 // Leaves out a name that's taken, and a member that's repeated or isn't a species above.
