@@ -12,10 +12,7 @@ pub fn read_from_prompt(edit session: Session) {
   while not session.is_over {
     if session.take_recalled() is some(line) { editor.set_text(line) }
     match terminal.prompt(screen => with screen_io.ScreenIo = screen { editor.read() }) {
-      // A paste may hold several lines.
-      :text(typed) => for line in typed.lines() {
-        if not session.is_over { session.answer(line) }
-      }
+      :text(typed) => session.answer(typed)
       :interrupted => {}
       :eof => break
     }

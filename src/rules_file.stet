@@ -4,7 +4,7 @@
 //     group walleye and sauger = walleye + sauger: daily 6, possession 12
 import ./entry { Fate }
 import ./rules { Limit, Rule, Slot }
-import ./words { parse_length, parse_name }
+import ./words { parse_length, parse_name, split_lines }
 
 pub type Mistake = in_line(number: Int, reason: Text) | no_species
 
@@ -12,7 +12,7 @@ type BadLine { reason: Text }
 
 pub fn parse(text: Str) -> List<Rule> {
   var rules = List<Rule>()
-  for index, line in text.trim_prefix("\u{feff}").lines() {
+  for index, line in split_lines(text.trim_prefix("\u{feff}")) {
     (content, _comment) = line.cut('#')
     if content.is_blank() { continue }
     rule = parse_rule(parse_name(content), rules) catch e {

@@ -7,6 +7,7 @@ import ./entry { Entry }
 import ./ledger { Ledger }
 import ./report
 import ./trip_file { TripFile }
+import ./words { split_lines }
 
 pub type Session {
   trip: TripFile,
@@ -24,10 +25,17 @@ pub fn Session.entry_lines(edit self) -> List<Text> {
 // Returns the line that the angler has just asked to edit, if any.
 pub fn Session.take_recalled(edit self) -> Text? { @recalled.take() }
 
-pub fn Session.answer(edit self, line: [u8]) {
-  text = line.utf8() else return @refuse(Misread.not_text.hint)
-  if unicode.trim(text).is_empty() { return }
-  typed = command.parse(text) catch misread { return @refuse(misread.hint) }
+// The input may hold several lines, as a paste does.
+pub fn Session.answer(edit self, input: [u8]) {
+  text = input.utf8() else return @refuse(Misread.not_text.hint)
+  for line in split_lines(text) {
+    if not @is_over { @answer_line(line) }
+  }
+}
+
+fn Session.answer_line(edit self, line: Str) {
+  if unicode.trim(line).is_empty() { return }
+  typed = command.parse(line) catch misread { return @refuse(misread.hint) }
   @carry_out(typed) catch Refused(refused) { @refuse(refused.reason, refused.remaining) }
 }
 

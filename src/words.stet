@@ -1,6 +1,16 @@
-// The names and numbers that the rules file and the angler's lines have in common.
+// The line endings, names and numbers that the rules file and the angler's lines have in common.
 import unicode
 import ./rules { Length }
+
+// Splits at everything that an editor may show as the end of a line. `Str.lines` knows only LF and
+// CR LF, and would run the other lines together.
+pub fn split_lines(text: Str) -> List<Str> {
+  text.lines().flat_map(line => unicode.split_where(line, ends_a_line))
+}
+
+fn ends_a_line(char: Char) -> Bool {
+  char is '\r' | '\u{b}' | '\u{c}' | '\u{85}' | '\u{2028}' | '\u{2029}'
+}
 
 // Returns the one spelling of a name that's stored and compared: in lower case, with single spaces.
 pub fn parse_name(text: Str) -> Text { unicode.words(unicode.name_key(text)).join(" ") }
