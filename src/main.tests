@@ -289,6 +289,20 @@ test "Ctrl-C drops the line, and a paste is taken a line at a time" with scenari
   })
 }
 
+fn pasted(lines: [Str]) -> Text { "\u{1b}[200~{lines.join("\r")}\u{1b}[201~" }
+
+test "an entry that was brought back and then deleted isn't put in place of the next one"
+    with scenarios {
+  with_tool(() => {
+    _ = answers("walleye 22 released\nsauger 12 kept")
+    app = start_at_terminal()
+    press(app, "{pasted(["fix 1", "delete 1"])}\r", "Deleted #1")
+    app.type_text("\rquit\r")
+    expect app.wait_for_exit(1s) == 0
+    expect answers("ledger")[1] == "  #1  sauger 12 kept"
+  })
+}
+
 test "a dumb terminal gets plain lines" with scenarios {
   with_tool(() => {
     app = start_command("TERM=dumb rules trip", has_terminal: true)
