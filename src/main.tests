@@ -279,7 +279,7 @@ test "Ctrl-C drops the line, and a paste is taken a line at a time" with scenari
     press(app, "walleye 15 kept\u{3}", "walleye 15 kept")
     press(
       app,
-      "\u{1b}[200~sauger 12 kept\rnext day\rquit\rnext day\u{1b}[201~\r",
+      "{pasted(["sauger 12 kept", "next day", "quit", "next day"])}\r",
       "Logged #2: next day",
     )
     expect app.wait_for_exit(1s) == 0
@@ -300,6 +300,23 @@ test "an entry that was brought back and then deleted isn't put in place of the 
     app.type_text("\rquit\r")
     expect app.wait_for_exit(1s) == 0
     expect answers("ledger")[1] == "  #1  sauger 12 kept"
+  })
+}
+
+const edits: List<Text> = ["fix 1", "fix 2", "delete 1", "fix 1 sauger 14 kept", "status"]
+
+test "whatever was pasted, Enter by itself at the next prompt changes nothing" with scenarios {
+  var lines = List<Str>()
+  for _ in 0..3 { lines.push(edits[each(0..edits.size)]) }
+  with_tool(() => {
+    _ = answers("walleye 22 released\nsauger 12 kept\nnext day")
+    app = start_at_terminal()
+    app.type_text("{pasted(lines)}\r")
+    scenarios.wait(1s)
+    before = read_file("trip")
+    app.type_text("\rquit\r")
+    expect app.wait_for_exit(1s) == 0
+    expect read_file("trip") == before
   })
 }
 
