@@ -35,6 +35,7 @@ pub fn Session.answer(edit self, input: [u8]) {
 
 fn Session.answer_line(edit self, line: Str) {
   if unicode.trim(line).is_empty() { return }
+  @recalled = none  // This line may change or renumber the entry that was brought back.
   typed = command.parse(line) catch misread { return @refuse(misread.hint) }
   @carry_out(typed) catch Refused(refused) { @refuse(refused.reason, refused.remaining) }
 }
