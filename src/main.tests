@@ -160,6 +160,14 @@ test "a trip with a misspelt species isn't opened, and isn't overwritten" with s
   })
 }
 
+test "a trip that was saved with a no-break space in a name still opens" with scenarios {
+  with_tool(() => {
+    write_file("rules", "species lake\u{a0}trout: daily 1")
+    write_file("trip", one_walleye.replace("walleye", "lake\u{a0}trout"))
+    expect answers("lake trout 20 kept")[0] == "Refused: the daily limit for lake trout is 1."
+  })
+}
+
 test "an entry that can't be saved isn't reported as logged" with scenarios {
   with_tool(() => {
     expect run_command("rules nowhere/trip", input: "next day")
