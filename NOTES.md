@@ -26,6 +26,7 @@
 - Any run of spaces in a name counts as one space, even the no-break kind.
 - The rules can't name a species that begins with the word `fix`, or ends with `kept` or `released`,
   since a line about it would be misread.
+- A name in the trip's file is read as if it were typed, so its capitals and spaces don't matter.
 - A trip file that's damaged, or that breaks the rules, is left alone.
 - If the trip's file is moved or deleted during a session, the session stops at the next line that
   needs it, and doesn't start a new trip.

@@ -2,10 +2,11 @@
 // they're read. Each line starts from the file, so several sessions can share one trip.
 import io
 import json { Json }
-import ./entry { Entry }
+import ./entry { Entry, Fish, Removal }
 import ./law
 import ./ledger { Conflict, Ledger }
 import ./rules { Rule }
+import ./words { parse_name }
 
 pub type TripFile { path: Path, rules: List<Rule>, has_existed: Bool = false }
 
@@ -55,14 +56,29 @@ fn encode(ledger: Ledger) -> List<u8> {
 
 fn decode(saved: [u8], rules: [Rule]) -> Ledger {
   claim if json.decode_saved<SavedTrip>(saved) returns trip {
-    succeeds == law.is_lawful(trip.entries, rules)
-      and if succeeds { result.entries == trip.entries and result.rules() == rules }
+    entries = trip.entries.map(entry => respelled(entry, rules))
+    succeeds == law.is_lawful(entries, rules)
+      and if succeeds { result.entries == entries and result.rules() == rules }
   } else {
     fails
   }
 
   trip = json.decode_saved<SavedTrip>(saved) catch e { fail Unusable.damaged("{e}") }
-  Ledger.replay(rules, trip.entries) catch conflict { fail Unusable.against_the_rules(conflict) }
+  entries = trip.entries.map(entry => respelled(entry, rules))
+  Ledger.replay(rules, entries) catch conflict { fail Unusable.against_the_rules(conflict) }
+}
+
+// An earlier version may have spelled a name differently, so one that the rules don't have is read
+// as if it had just been typed.
+fn respelled(entry: Entry, rules: [Rule]) -> Entry {
+  claim if law.is_named(entry, rules) { result == entry }
+
+  if entry.species() is some(name) and rules.any(rule => rule.is_species(name)) { return entry }
+  match entry {
+    :caught(fish) => :caught(Fish { ..fish, species: parse_name(fish.species) })
+    :removed(removal) => :removed(Removal { ..removal, species: parse_name(removal.species) })
+    :next_day => :next_day
+  }
 }
 
 // What's saved opens again under the same rules, with every entry and the same counts.
