@@ -109,6 +109,15 @@ test "lines are answered one by one, however they end" with scenarios {
   })
 }
 
+test "a species that was pasted with a soft hyphen or a zero-width space can be typed"
+    with scenarios {
+  with_tool(() => {
+    write_file("rules", "species wall\u{ad}eye: daily 2\nspecies pike\u{200b}: daily 2")
+    expect answers("walleye 15 kept")[0] == "Logged #1: walleye 15 kept"
+    expect answers("pike 25 kept")[0] == "Logged #2: pike 25 kept"
+  })
+}
+
 const one_walleye = `{"entries":[{"caught":{"species":"walleye","length":17.500,"fate":"kept"}}]}`
 
 test "the trip goes on in a later session, and a refusal leaves its file alone" with scenarios {
