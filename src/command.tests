@@ -1,3 +1,4 @@
+import unicode
 import ./rules { Length }
 import ./rules_file
 
@@ -61,5 +62,24 @@ test "any species that the rules accept can be typed" {
   for entry in [fish, :removed(Removal { species, count: 1, disposal: :ate })] {
     expect parse(entry.line()) == :change(:record(entry))
     expect parse("fix 1 {entry.line()}") == :change(:fix(1, entry))
+  }
+}
+
+test "a species can be typed as it looks, whatever invisible character is in its name" {
+  (before, after) = each(("", "doré x"), ("dore", "\u{301} x"), ("doré ", " x"), ("doré x", ""))
+  typed: Command = :change(:record(:caught(Fish { species: "doré x", length: 20, fate: :kept })))
+  for code in 0..=0x10ffff {
+    char = Char.of(u32(code)) else continue
+    if not unicode.is_default_ignorable(char) { continue }
+    pasted = "{before}{char}{after}"
+
+    // These can change the order in which a line is shown, so it isn't read as it looks.
+    if char.is_unsafe_to_print() {
+      expect rules_file.parse("species {pasted}: daily 1") fails :in_line(1, _)
+      continue
+    }
+
+    expect rules_file.parse("{char}\nspecies {pasted}: daily 1")[0].name == "doré x"
+    expect parse("{pasted} 20 kept") == typed
   }
 }
