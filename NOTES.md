@@ -23,7 +23,8 @@
 - A species that the rules don't name is refused, even if it was released, so that a misspelling
   can't get around a limit.
 - A line, in the rules or typed, ends at any of Unicode's line endings, such as a bare CR.
-- Any run of spaces in a name counts as one space, even the no-break kind.
+- Any run of spaces in a name counts as one space, even the no-break kind. Invisible characters,
+  such as a soft hyphen, are ignored, but marks that change the direction of text are refused.
 - The rules can't name a species that begins with the word `fix`, or ends with `kept` or `released`,
   since a line about it would be misread.
 - A name in the trip's file is read as if it were typed, so its capitals and spaces don't matter.

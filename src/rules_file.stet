@@ -12,12 +12,11 @@ type BadLine { reason: Text }
 
 pub fn parse(text: Str) -> List<Rule> {
   var rules = List<Rule>()
-  for index, line in split_lines(text.trim_prefix("\u{feff}")) {
-    (content, _comment) = line.cut('#')
-    if content.is_blank() { continue }
-    rule = parse_rule(parse_name(content), rules) catch e {
-      fail Mistake.in_line(index + 1, e.reason)
-    }
+  for index, line in split_lines(text) {
+    (written, _comment) = line.cut('#')
+    content = parse_name(written)  // This drops a byte-order mark too.
+    if content.is_empty() { continue }
+    rule = parse_rule(content, rules) catch e { fail Mistake.in_line(index + 1, e.reason) }
 
     rules.push(rule)
   }

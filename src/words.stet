@@ -12,8 +12,17 @@ fn ends_a_line(char: Char) -> Bool {
   char is '\r' | '\u{b}' | '\u{c}' | '\u{85}' | '\u{2028}' | '\u{2029}'
 }
 
-// Returns the one spelling of a name that's stored and compared: in lower case, with single spaces.
-pub fn parse_name(text: Str) -> Text { unicode.words(unicode.name_key(text)).join(" ") }
+// Returns the one spelling of a name that's stored and compared: in lower case, with single spaces,
+// and without invisible characters.
+pub fn parse_name(text: Str) -> Text {
+  visible = unicode.split_where(text, is_ignored).join("")
+  unicode.words(unicode.name_key(visible)).join(" ")
+}
+
+// A mark that changes the direction of text can reorder what's shown, so it's left to be refused.
+fn is_ignored(char: Char) -> Bool {
+  unicode.is_default_ignorable(char) and not char.is_unsafe_to_print()
+}
 
 // Accepts only digits and a point, so that a slip such as 1e2 isn't read as a length.
 pub fn parse_length(text: Str) -> Length? {
