@@ -4,10 +4,16 @@
 - **Is a fish at the very end of a slot inside it?** Here it is, since that's the safe side: a slot
   of 20-24 protects fish of 20 and of 24. Where the ends are legal, write 20.001-23.999.
 - **When does a day end?** Here, when the angler says so. The clock isn't used, so a catch can be
-  typed in after midnight.
+  typed in after midnight. An entry can't be inserted, so to add a forgotten `next day`, the later
+  entries have to be deleted and typed again.
 - **May the rules change during a trip?** Here one set of rules covers the whole trip. If the rules
   are edited so that an earlier entry breaks them, the trip can't be opened until that entry is
-  corrected under the old rules.
+  corrected under the old rules. A session that's already open keeps the rules that it started
+  with, so it can still accept a fish that the edited rules forbid.
+- **Should starting a trip take a command of its own?** Here any name that has no file is a new
+  trip, so a mistyped name shows day 1 and an empty cooler, with no warning.
+- **Should an entry keep its number for good?** Here a deletion renumbers the later ones. If another
+  session has just deleted one, `fix 3` or `delete 3` hits what's now #3, and says what that was.
 
 ## What must always hold
 1. I'm never over a daily or possession limit, for a species or for a group, after any line.
@@ -25,6 +31,8 @@
 - A line, in the rules or typed, ends at any of Unicode's line endings, such as a bare CR.
 - Any run of spaces in a name counts as one space, even the no-break kind. Invisible characters,
   such as a soft hyphen, are ignored, but marks that change the direction of text are refused.
+- Names are shown as they're compared, so Weißfisch is shown as weissfisch. Turkish İ and ı aren't
+  paired with i and I, so they have to be typed as the rules have them.
 - The rules can't name a species that begins with the word `fix`, or ends with `kept` or `released`,
   since a line about it would be misread.
 - A name in the trip's file is read as if it were typed, so its capitals and spaces don't matter.

@@ -33,7 +33,8 @@ trip. That's saved after each accepted line, so run the same command to carry on
 
 The Up key recalls earlier lines. A recalled catch is logged as a new fish, so use `fix` to change
 one that was accepted. Lines can also be piped in, and then the exit code is 1 if any was refused.
-It's 2 if the rules or the trip can't be read, or the trip can't be saved.
+It's 2 if the rules or the trip can't be read, the trip can't be saved, or an answer can't be
+printed. The last line may still have been logged, so look at the ledger before you repeat it.
 
 ## The rules file
     species walleye: daily 4, possession 8, slot 19.5-28
@@ -78,8 +79,10 @@ A saved trip is checked against the rules whenever it's read, which is for every
 - **Reading your lines, acting on them and wording the answers,** including the day's number and
   what's left of each limit. A slow model (src/model.tests) gives the answer to every line of drawn
   trips, in drawn seasons with overlapping groups, several slots and omitted limits.
-- **Saving.** The tests cut the power during a save and just after an answer, spoil the file, and
-  run several sessions on one trip at once.
+- **Saving.** The tests cut the power during a save and just after an answer, spoil or remove the
+  file during a session, and run several sessions on one trip at once.
+- **Matching names,** in the rules, your lines and a saved trip, despite capitals, odd spaces and
+  invisible characters.
 - **The prompt and the pager,** on a simulated terminal. test/pager.sh also runs real commands as
   the pager, which quit early, are missing, fail or are killed. It's skipped without GNU `env` and
   util-linux's `script`. Scrolling in `less` itself has only been tried by hand.
