@@ -17,7 +17,6 @@ pub fn parse(text: Str) -> List<Rule> {
     content = parse_name(written)  // This drops a byte-order mark too.
     if content.is_empty() { continue }
     rule = parse_rule(content, rules) catch e { fail Mistake.in_line(index + 1, e.reason) }
-
     rules.push(rule)
   }
 
