@@ -1,29 +1,42 @@
 # Notes
 
 ## Open questions about the spec
-- **Is a fish at the very end of a slot inside it?** Here it is, since that's the safe side: a slot
-  of 20-24 protects fish of 20 and of 24. Where the ends are legal, write 20.001-23.999.
-- **When does a day end?** Here, when the angler says so. The clock isn't used, so a catch can be
-  typed in after midnight. An entry can't be inserted, so to add a forgotten `next day`, the later
-  entries have to be deleted and typed again.
-- **May the rules change during a trip?** Here one set of rules covers the whole trip. If the rules
-  are edited so that an earlier entry breaks them, the trip can't be opened until that entry is
-  corrected under the old rules. A session that's already open keeps the rules that it started
-  with, so it can still accept a fish that the edited rules forbid.
-- **Should starting a trip take a command of its own?** Here any name that has no file is a new
-  trip, so a mistyped name shows day 1 and an empty cooler, with no warning.
-- **Should an entry keep its number for good?** Here a deletion renumbers the later ones. If another
-  session has just deleted one, `fix 3` or `delete 3` hits what's now #3, and says what that was.
+None.
 
 ## What must always hold
-1. I'm never over a daily or possession limit, for a species or for a group, after any line.
+1. I'm never over a daily or possession limit, for a species, a group or a size, after any line.
 2. A fish inside a protected slot is never logged as kept.
 3. A line that's refused changes nothing in my ledger.
 4. What I have in possession is what I kept, less what I ate or gave away, and is never below zero.
 5. A fish that I may keep is never refused, and I'm never told that I have more room than I do.
 6. A line that was accepted is still in my ledger tomorrow.
+7. The cooler holds exactly the fish that I kept, less those eaten or given away, and every
+   possession count agrees with it.
 
 ## Other rules
+- A fish at the very end of a slot is inside it: a slot of 20-24 protects fish of 20 and of 24.
+  Where the ends are legal, write 20.001-23.999.
+- A day ends when the angler says so. The clock isn't used, so a catch can be typed in after
+  midnight. An entry can't be inserted, so to add a forgotten `next day`, the later entries have to
+  be deleted and typed again.
+- One set of rules covers the whole trip. If the rules are edited so that an earlier entry breaks
+  them, the trip can't be opened until that entry is corrected under the old rules. A session that's
+  already open keeps the rules that it started with, so it can still accept a fish that the edited
+  rules forbid.
+- Any name that has no file is a new trip, so a mistyped name shows day 1 and an empty cooler, with
+  no warning.
+- A deletion renumbers the later entries. If another session has just deleted one, `fix 3` or
+  `delete 3` hits what's now #3, and says what that was.
+- A size line is a mistake if its name isn't a species or a group on an earlier line, if its length
+  couldn't be a catch's (as 0 can't), if it has a slot, or if an earlier one has its name and length.
+  A species or a group that happens to be called `walleye over 28` doesn't clash with it.
+- A size limit has a row whenever its species or group has one, whatever the fish's length.
+- If an entry breaks several rules, the first in the rules is named: its slot, then its daily limit,
+  then possession.
+- A size limit counts toward "may keep" only if slots protect every length up to and including that
+  size. Lengths go up by 0.001 from 0.001, so the slots 0.001-10 and 10.001-20 leave no gap.
+- A whole number right after `ate` or `gave` is always a count, so a species whose name begins with
+  one can only be taken out by count.
 - Eating a fish or giving it away makes room in possession, but not in the day's bag.
 - A released fish counts toward nothing, whatever its length.
 - A species that the rules don't name is refused, even if it was released, so that a misspelling
