@@ -28,6 +28,7 @@ trip. That's saved after each accepted line, so run the same command to carry on
 | `fix 1 sauger 14 kept` | put another entry in place of #1. `fix 1` alone brings it back to edit |
 | `delete 2` | take #2 out of the ledger. Later entries move up |
 | `status` | see what remains under every rule |
+| `cooler` | see the length of every fish that you hold |
 | `ledger` | see the whole trip, in your pager |
 | `help`, `quit` or Ctrl-D | list these, or stop |
 

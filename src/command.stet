@@ -5,7 +5,7 @@ import ./words { parse_length, parse_name }
 // Entries are numbered from 1.
 pub type Change = record(Entry) | fix(number: Int, Entry) | delete(number: Int)
 
-pub type Command = change(Change) | recall(number: Int) | status | ledger | help | quit
+pub type Command = change(Change) | recall(number: Int) | status | cooler | ledger | help | quit
 
 pub table Misread | hint: Str {
   not_text        | "that line isn't UTF-8 text"
@@ -25,6 +25,7 @@ pub const help = """
   fix 3                  bring #3 back, to edit it
   delete 3               take #3 out of the ledger
   status                 show what remains under every rule
+  cooler                 show the length of every fish that you hold
   ledger                 show the whole trip
   quit                   stop
 
@@ -35,6 +36,7 @@ pub fn parse(line: Str) -> Command {
   text = parse_name(line)
   match text.words().list() {
     ["status"] => :status
+    ["cooler"] => :cooler
     ["ledger"] => :ledger
     ["help"] => :help
     ["quit"] => :quit

@@ -1,4 +1,5 @@
 // The trip's entries, and the decision to accept or refuse one.
+import ./cooler { Cooler }
 import ./entry { Entry }
 import ./law
 import ./rules { Length, Rule, Slot }
@@ -59,7 +60,11 @@ pub spec fn Conflict.is_at(self, index: Int, entries: [Entry], rules: [Rule]) ->
     and @refusal.is_true(entries[..index], @entry, rules)
 }
 
-pub type Ledger { pub readonly entries: List<Entry>, pub readonly tallies: List<Tally> }
+pub type Ledger {
+  pub readonly entries: List<Entry>,
+  pub readonly tallies: List<Tally>,
+  pub readonly cooler: Cooler,
+}
   // The running counts are what the entries add up to.
   claim every tally in @tallies { tally.adds_up(@entries) }
   claim every tally in @tallies { law.is_obeyed(@entries, tally.rule) }
@@ -69,7 +74,7 @@ pub type Ledger { pub readonly entries: List<Entry>, pub readonly tallies: List<
 pub fn Ledger.new(rules: [Rule]) -> Ledger {
   claim result.entries.is_empty() and result.rules() == rules
 
-  Ledger { entries: [], tallies: rules.map(rule => Tally { rule }) }
+  Ledger { entries: [], tallies: rules.map(rule => Tally { rule }), cooler: Cooler.new() }
 }
 
 // Returns the ledger that has these entries, or fails with a Conflict.
@@ -115,6 +120,7 @@ pub fn Ledger.record(edit self, entry: Entry) {
   prove law.is_named(entry, rules)
   prove every earlier in @entries { law.is_named(earlier, rules) }
   for edit tally in @tallies { tally.count(entry) }
+  @cooler.apply(entry)
   @entries.push(entry)
   prove @rules() == rules
   prove every logged in @entries { law.is_named(logged, rules) }

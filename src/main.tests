@@ -255,6 +255,24 @@ test "the ledger shows the whole trip, by day" with scenarios {
   })
 }
 
+test "the cooler lists its fish by length, and a count takes the shortest at that point"
+    with scenarios {
+  with_tool(() => {
+    write_file("rules", "species pike: no limit\nspecies perch: no limit")
+    expect answers("cooler") == ["The cooler is empty."]
+
+    _ = answers("perch 10 kept\nperch 9.50 kept\nperch 10 kept\npike 24 kept\npike 30 released")
+    expect answers("Cooler") == ["In the cooler", "  pike: 24", "  perch: 9.5, 10, 10"]
+
+    _ = answers("ate 2 perch\nperch 8 kept\ngave 1 pike\nnext day")
+    expect answers("cooler") == ["In the cooler", "  perch: 8, 10"]
+
+    _ = answers("fix 2 perch 12 kept")
+    expect answers("cooler") == ["In the cooler", "  perch: 8, 12"]
+    expect answers("help").any(line => line.starts_with("cooler "))
+  })
+}
+
 fn screen(app: HostProcess) -> Text {
   var pane = tui.Pane.new(80, 24, 0)
   _ = pane.push(app.terminal_output().bytes)
@@ -405,7 +423,7 @@ fn start_with_sighting(sighting: Sighting) -> HostProcess {
 test "no line is answered or saved once the trip that a session has seen is lost" with scenarios {
   sighting = each(Sighting.all)
   remains = each<Text?>(none, "", one_walleye[..30])
-  line = each("sauger 12 kept", "next day", "fix 1", "delete 1", "status", "ledger")
+  line = each("sauger 12 kept", "next day", "fix 1", "delete 1", "status", "cooler", "ledger")
   with_tool(() => {
     app = start_with_sighting(sighting)
     if remains is some(text) { write_file("trip", text) } else { remove_file("trip") }

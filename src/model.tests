@@ -20,6 +20,7 @@ pub table Ending      | written: Str {
 }
 
 type Inches = Int where 11 <= it <= 16
+type Halves = Int where 21 <= it <= 33  // from below any Inches to above them all
 type Few = Int where 1 <= it <= 2
 type Position = Int where 0 <= it <= 5
 
@@ -27,6 +28,7 @@ type Position = Int where 0 <= it <= 5
 pub type Event =
   | keep(Kind, Inches)
   | keep_small(Kind)
+  | keep_halves(Kind, Halves)
   | release(Kind, Inches)
   | eat(Kind, Few)
   | give(Kind, Few)
@@ -39,11 +41,13 @@ pub type Step =
   | fix(Position, Event)
   | delete(Position)
   | status
+  | cooler
 
 fn Event.typed(self) -> Text {
   match self {
     :keep(kind, inches) => "{kind.written} {inches} kept"
     :keep_small(kind) => "{kind.written} 9 kept"
+    :keep_halves(kind, halves) => "{kind.written} {halves_text(halves)} kept"
     :release(kind, inches) => "{kind.written} {inches} released"
     :eat(kind, count) => "ate {count} {kind.written}"
     :give(kind, count) => "gave {count} {kind.written}"
@@ -53,9 +57,43 @@ fn Event.typed(self) -> Text {
 
 fn Event.kind(self) -> Kind? {
   match self {
-    :keep(kind, _) | :keep_small(kind) | :release(kind, _) | :eat(kind, _) | :give(kind, _) => kind
+    :keep(kind, _) | :keep_small(kind) | :keep_halves(kind, _) | :release(kind, _) => kind
+    :eat(kind, _) | :give(kind, _) => kind
     :sleep => none
   }
+}
+
+// Its length is in half inches.
+data Catch { kind: Kind, halves: Int }
+
+fn halves_text(halves: Int) -> Text { "{halves / 2}{if halves % 2 == 1 { ".5" } else { "" }}" }
+
+fn Event.kept(self) -> Catch? {
+  match self {
+    :keep(kind, inches) => Catch { kind, halves: 2 * inches }
+    :keep_small(kind) => Catch { kind, halves: 18 }
+    :keep_halves(kind, halves) => Catch { kind, halves }
+    else => none
+  }
+}
+
+// The fish that are left after the trip, in the order that they were caught.
+fn cooler_after(trip: [Event]) -> List<Catch> {
+  var cooler = List<Catch>()
+  for event in trip {
+    if event.kept() is some(fish) { cooler.push(fish) }
+    if event is :eat(kind, count) | :give(kind, count) {
+      for halves in lengths_of(kind, cooler).first_items(count) {
+        _ = cooler.remove(cooler.find(Catch { kind, halves }) else panic("it was just listed"))
+      }
+    }
+  }
+
+  cooler
+}
+
+fn lengths_of(kind: Kind, cooler: [Catch]) -> List<Int> {
+  cooler.filter(fish => fish.kind == kind).map(fish => fish.halves).sorted()
 }
 
 // One line of the rules.
@@ -126,20 +164,16 @@ fn Regulation.written(self) -> Text {
 
 // Returns the fish kept today, and those in the cooler.
 fn Regulation.counts(self, trip: [Event]) -> (Int, Int) {
-  var today = 0, cooler = 0
+  var today = 0
   for event in trip {
-    match event {
-      :keep(kind, _) | :keep_small(kind) => if @kinds.has(kind) {
-        (today, cooler) = (today + 1, cooler + 1)
-      }
-      :eat(kind, count) | :give(kind, count) => if @kinds.has(kind) { cooler -= count }
-      :release(_, _) => {}
-      :sleep => today = 0
-    }
+    if event.kept() is some(fish) and @limits(fish) { today += 1 }
+    if event is :sleep { today = 0 }
   }
 
-  (today, cooler)
+  (today, cooler_after(trip).count(fish => @limits(fish)))
 }
+
+fn Regulation.limits(self, fish: Catch) -> Bool { @kinds.has(fish.kind) }
 
 // What the program should print for a line. If several rules are broken it may name any of them, so
 // there's a choice of first lines.
@@ -156,18 +190,17 @@ pub fn Model.new(take season: List<Regulation>, steps: [Step]) -> Model {
       :keep_several(kinds) => for kind in kinds.first_items(4) { model.add(:keep_small(kind)) }
       :fix(number, event) => model.correct("fix {number} {event.typed()}", number, [event])
       :delete(number) => model.correct("delete {number}", number, [])
-      :status => {
-        status = model.status()
-        model.answers.push(Answer {
-          line: "status",
-          first_lines: [status[0]],
-          rest: copy status[1..],
-        })
-      }
+      :status => model.show("status", model.status())
+      :cooler => model.show("cooler", model.cooler())
     }
   }
 
+  model.show("cooler", model.cooler())
   model
+}
+
+fn Model.show(edit self, line: Str, shown: [Text]) {
+  @answers.push(Answer { line, first_lines: [shown[0]], rest: copy shown[1..] })
 }
 
 pub fn Model.rules_text(self) -> Text { @season.map(rule => rule.written()).join("\n") }
@@ -250,7 +283,7 @@ fn Model.broken_by(self, earlier: [Event], event: Event) -> List<Text> {
 
   for rule in @season {
     for (low, high) in rule.slots {
-      if event is :keep(kind, inches) and rule.kinds.has(kind) and low <= inches <= high {
+      if event.kept() is some(fish) and rule.limits(fish) and 2 * low <= fish.halves <= 2 * high {
         reasons.push("the slot protects {rule.name} from {low} to {high}")
       }
     }
@@ -264,8 +297,9 @@ fn Model.broken_by(self, earlier: [Event], event: Event) -> List<Text> {
       reasons.push("the possession limit for {rule.name} is {limit}")
     }
 
-    if cooler < 0 {
-      reasons.push("you have {rule.counts(earlier).1} {rule.name} in possession")
+    if event is :eat(kind, count) | :give(kind, count) and rule.name == kind.written {
+      (_, held) = rule.counts(earlier)
+      if count > held { reasons.push("you have {held} {rule.name} in possession") }
     }
   }
 
@@ -275,6 +309,20 @@ fn Model.broken_by(self, earlier: [Event], event: Event) -> List<Text> {
 fn day_of(trip: [Event]) -> Text { "Day {1 + trip.count(event => event is :sleep)}" }
 
 fn Model.status(self) -> List<Text> { [day_of(@trip)] + @rows(none) }
+
+fn Model.cooler(self) -> List<Text> {
+  cooler = cooler_after(@trip)
+  if cooler.is_empty() { return ["The cooler is empty."] }
+  var lines: List<Text> = ["In the cooler"]
+  for rule in @season {
+    lengths = lengths_of(rule.kinds[0], cooler).map(halves => halves_text(halves))
+    if rule.name == rule.kinds[0].written and not lengths.is_empty() {
+      lines.push("{rule.name}: {lengths.join(", ")}")
+    }
+  }
+
+  lines
+}
 
 // What remains under the rules for one kind, or under all of them.
 fn Model.rows(self, kind: Kind?) -> List<Text> {

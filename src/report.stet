@@ -29,6 +29,19 @@ pub fn whole_trip(ledger: Ledger) -> Text {
   "{text}\nWhat remains\n{remaining(ledger)}"
 }
 
+// The length of every fish in possession, by species.
+pub fn cooler(ledger: Ledger) -> Text {
+  var lines = ""
+  for tally in ledger.tallies {
+    lengths = ledger.cooler.lengths(tally.rule.name)
+    if tally.rule.scope is :species(_) and not lengths.is_empty() {
+      lines.add("  {tally.rule.name}: {lengths.map(length => length_text(length)).join(", ")}\n")
+    }
+  }
+
+  if lines.is_empty() { "The cooler is empty.\n" } else { "In the cooler\n{lines}" }
+}
+
 // What remains under each rule that covers the species, or under every rule if it's none.
 pub fn remaining(ledger: Ledger, species: Str? = none) -> Text {
   var rows = List<List<Text>>()

@@ -49,6 +49,7 @@ fn Session.carry_out(edit self, typed: Command) {
       @recalled = "fix {number} {line}"
     }
     :status => io.write_stdout(report.status(@trip.load()))
+    :cooler => io.write_stdout(report.cooler(@trip.load()))
     :ledger => page(report.whole_trip(@trip.load()))
     :help => io.write_stdout(command.help)
     :quit => @is_over = true

@@ -1,0 +1,25 @@
+// The fish in possession, by species and length.
+import ./entry { Entry }
+import ./rules { Length }
+
+pub type Cooler { by_species: Map<Text, List<Length>> }
+
+pub fn Cooler.new() -> Cooler { Cooler { by_species: Map() } }
+
+// The length of every fish of the species, shortest first.
+pub fn Cooler.lengths(self, species: Str) -> [Length] {
+  if @by_species.get(species) is some(lengths) { lengths } else { [] }
+}
+
+// Puts in the fish that the entry keeps, or takes out those that it eats or gives away, which have
+// to be there. A count takes the shortest.
+pub fn Cooler.apply(edit self, entry: Entry) {
+  match entry {
+    :caught(fish) => if fish.fate is :kept {
+      edit lengths = @by_species.get_or_insert(fish.species, [])
+      lengths.insert(lengths.partition_point(length => length <= fish.length), fish.length)
+    }
+    :removed(removal) => @by_species[removal.species].remove_range(0, removal.count)
+    :next_day => {}
+  }
+}
