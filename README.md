@@ -23,7 +23,8 @@ trip. That's saved after each accepted line, so run the same command to carry on
 | Type | To |
 |-|-|
 | `walleye 17.5 kept`, `lake trout 22 released` | log a catch |
-| `ate 1 walleye`, `gave 1 walleye` | take fish out of possession |
+| `ate 1 walleye`, `gave 1 walleye` | take that many fish out of the cooler |
+| `ate walleye 29`, `gave walleye 29` | take out one fish of exactly that length |
 | `next day` | start a new day's bag, with the cooler carried over |
 | `fix 1 sauger 14 kept` | put another entry in place of #1. `fix 1` alone brings it back to edit |
 | `delete 2` | take #2 out of the ledger. Later entries move up |
@@ -31,6 +32,10 @@ trip. That's saved after each accepted line, so run the same command to carry on
 | `cooler` | see the length of every fish that you hold |
 | `ledger` | see the whole trip, in your pager |
 | `help`, `quit` or Ctrl-D | list these, or stop |
+
+A count doesn't say which fish went, so it takes the shortest of that species that are in the cooler
+at that point of the trip. If it was another one, `fix` can name the fish instead, as in
+`fix 3 ate walleye 29`.
 
 The Up key recalls earlier lines. A recalled catch is logged as a new fish, so use `fix` to change
 one that was accepted. Lines can also be piped in, and then the exit code is 1 if any was refused.

@@ -1,5 +1,6 @@
 // Reads a line that the angler has typed.
-import ./entry { Disposal, Entry, Fate, Fish, FishCount, Removal }
+import ./entry { Disposal, Entry, Fate, Fish, FishCount, Removal, SingleRemoval }
+import ./rules { Length }
 import ./words { parse_length, parse_name }
 
 // Entries are numbered from 1.
@@ -20,6 +21,8 @@ pub const help = """
   walleye 22 released    log one that you let go
   ate 2 walleye          take fish out of possession
   gave 1 walleye         the same, for fish that you gave away
+  ate walleye 29         take out one fish of that length; a count takes the shortest
+  gave walleye 29        the same, for one that you gave away
   next day               start a new day's bag
   fix 3 sauger 14 kept   put another entry in place of #3
   fix 3                  bring #3 back, to edit it
@@ -60,17 +63,36 @@ fn parse_entry(words: [Str]) -> Entry {
 
   // A catch is read from its end, since a species' name may have several words.
   if words.size >= 3 and Fate.from_name(words[words.size - 1]) is some(fate) {
-    length = parse_length(words[words.size - 2]) else fail Misread.bad_length
-    if length <= 0 { fail Misread.bad_length }
+    length = fish_length(words[words.size - 2])
     return :caught(Fish { species: words[..words.size - 2].join(" "), length, fate })
   }
 
   if words.first() is some(verb) and Disposal.from_name(verb) is some(disposal) {
-    if words.size < 3 { fail Misread.bad_removal }
-    number = words[1].to_int() else fail Misread.bad_removal
-    count = FishCount.of(number) else fail Misread.bad_removal
-    return :removed(Removal { species: words[2..].join(" "), count, disposal })
+    return parse_removal(disposal, words[1..])
   }
 
   fail Misread.unknown
+}
+
+// Reads what follows `ate` or `gave`: a count and a species, or else a species and a length.
+fn parse_removal(disposal: Disposal, words: [Str]) -> Entry {
+  if words.size < 2 { fail Misread.bad_removal }
+  if words[0].to_int() is some(number) {
+    count = FishCount.of(number) else fail Misread.bad_removal
+    return :removed(Removal { species: words[1..].join(" "), count, disposal })
+  }
+
+  // A whole number that's too large to read is still meant as a count.
+  if words[0].bytes.all(byte => byte.is_digit()) { fail Misread.bad_removal }
+
+  last = words[words.size - 1]
+  if not last.bytes.any(byte => byte.is_digit()) { fail Misread.bad_removal }
+  species = words[..words.size - 1].join(" ")
+  :removed_one(SingleRemoval { species, length: fish_length(last), disposal })
+}
+
+fn fish_length(word: Str) -> Length {
+  length = parse_length(word) else fail Misread.bad_length
+  if length <= 0 { fail Misread.bad_length }
+  length
 }

@@ -8,6 +8,16 @@ expect parse("  Lake  TROUT\t22.50 Kept ")
 expect parse("gave 2 lake trout")
   == :change(:record(:removed(Removal { species: "lake trout", count: 2, disposal: :gave })))
 
+expect parse("Gave Lake Trout 30.0") == :change(:record(:removed_one(SingleRemoval {
+  species: "lake trout",
+  length: 30,
+  disposal: :gave,
+})))
+
+// A whole number after the verb is a count, whatever follows it.
+expect parse("ate 2 zone 29")
+  == :change(:record(:removed(Removal { species: "zone 29", count: 2, disposal: :ate })))
+
 expect parse("Next day") == :change(:record(:next_day))
 
 expect parse("fix 3 next day") == :change(:fix(3, :next_day))
@@ -20,6 +30,10 @@ expect parse(each("walleye 17", "17 kept", "walleye 17 keep", "next", "status no
 expect parse(
   "walleye {each("0", "-3", "17,5", "17in", "1.0001", "99999999999999999")} kept"
 ) fails :bad_length
+
+expect parse("ate walleye {each("0", "-3", "17,5", "17in", "1.0001")}") fails :bad_length
+expect parse(each("ate 29", "ate lake trout")) fails :bad_removal
+expect parse("ate {each("0", "-1", "99999999999999999999")} walleye 29") fails :bad_removal
 
 expect parse(
   each("ate", "ate walleye", "ate 0 walleye", "gave -1 walleye", "ate 1.5 walleye")
@@ -37,6 +51,8 @@ test "an entry reads back from its line" (
   if length > 0 {
     fish: Entry = :caught(Fish { species, length, fate })
     expect parse(fish.line()) == :change(:record(fish))
+    single: Entry = :removed_one(SingleRemoval { species, length, disposal })
+    expect parse(single.line()) == :change(:record(single))
   }
 }
 
@@ -59,7 +75,12 @@ test "any species that the rules accept can be typed" {
 
   expect rules[0].name == species
   fish: Entry = :caught(Fish { species, length: 20, fate: :kept })
-  for entry in [fish, :removed(Removal { species, count: 1, disposal: :ate })] {
+  var entries: List<Entry> = [fish, :removed(Removal { species, count: 1, disposal: :ate })]
+  if words[0] != "2" {  // That would be read as a count.
+    entries.push(:removed_one(SingleRemoval { species, length: 20, disposal: :ate }))
+  }
+
+  for entry in entries {
     expect parse(entry.line()) == :change(:record(entry))
     expect parse("fix 1 {entry.line()}") == :change(:fix(1, entry))
   }

@@ -20,6 +20,10 @@ pub fn Cooler.apply(edit self, entry: Entry) {
       lengths.insert(lengths.partition_point(length => length <= fish.length), fish.length)
     }
     :removed(removal) => @by_species[removal.species].remove_range(0, removal.count)
+    :removed_one(fish) => {
+      edit lengths = @by_species[fish.species]
+      _ = lengths.remove(lengths.find(fish.length) else panic("the fish is in the cooler"))
+    }
     :next_day => {}
   }
 }

@@ -1,7 +1,7 @@
 // What it means for a trip to obey the rules, in the terms that the ledger's claims use. This is
 // worked out from the entries alone, and deliberately shares no code with the ledger.
 import ./entry { Entry }
-import ./rules { Rule }
+import ./rules { Length, Rule }
 
 pub spec fn applies(rule: Rule, species: Str) -> Bool {
   match rule.scope {
@@ -16,7 +16,24 @@ pub spec fn kept(entry: Entry, rule: Rule) -> Int {
 }
 
 pub spec fn removed(entry: Entry, rule: Rule) -> Int {
-  if entry is :removed(removal) and applies(rule, removal.species) { removal.count } else { 0 }
+  match entry {
+    :removed(removal) if applies(rule, removal.species) => removal.count
+    :removed_one(fish) if applies(rule, fish.species) => 1
+    else => 0
+  }
+}
+
+// The length of each fish of the species that's left after these entries, shortest first.
+pub spec fn cooler(entries: [Entry], species: Str) -> [Length] {
+  last = entries.last() else return []
+  before = cooler(entries[..entries.size - 1], species)
+  if not is_about(last, species) { return before }
+  match last {
+    :caught(fish) if fish.fate is :kept => (before + [fish.length]).sorted()
+    :removed(removal) => before[min(removal.count, before.size)..]
+    :removed_one(fish) if before.find(fish.length) is some(at) => before.without(at)
+    else => before
+  }
 }
 
 pub spec fn kept_today(entries: [Entry], rule: Rule) -> Int {
@@ -42,6 +59,12 @@ pub spec fn keeps_protected_fish(entry: Entry, rule: Rule) -> Bool {
     and any slot in slots { slot.shortest <= fish.length and fish.length <= slot.longest }
 }
 
+pub spec fn takes_missing_fish(earlier: [Entry], entry: Entry, rule: Rule) -> Bool {
+  entry is :removed_one(fish)
+    and names_species(rule, entry)
+    and not cooler(earlier, fish.species).has(fish.length)
+}
+
 // Whether this many more fish could be kept today.
 pub spec fn has_room(entries: [Entry], rule: Rule, more: Int) -> Bool {
   (if rule.daily is some(limit) { kept_today(entries, rule) + more <= limit })
@@ -58,12 +81,14 @@ pub spec fn is_obeyed(entries: [Entry], rule: Rule) -> Bool {
   is_obeyed(entries[..entries.size - 1], rule)
     and is_within_limits(entries, rule)
     and not keeps_protected_fish(last, rule)
+    and not takes_missing_fish(entries[..entries.size - 1], last, rule)
 }
 
 pub spec fn is_about(entry: Entry, species: Str) -> Bool {
   match entry {
     :caught(fish) => fish.species == species
     :removed(removal) => removal.species == species
+    :removed_one(fish) => fish.species == species
     :next_day => false
   }
 }

@@ -17,6 +17,7 @@ pub type Refusal =
   | daily_limit(name: Text, limit: Int)
   | possession_limit(name: Text, limit: Int)
   | too_few_held(species: Text, held: Int)
+  | no_such_fish(species: Text, Length)
 
 // Whether all that the refusal says is so, of an entry that would follow `earlier`.
 spec fn Refusal.is_true(self, earlier: [Entry], entry: Entry, rules: [Rule]) -> Bool {
@@ -46,6 +47,10 @@ spec fn Refusal.cites(self, rule: Rule, earlier: [Entry], entry: Entry) -> Bool 
     :too_few_held(name, held) => name == rule.name
       and held == law.in_possession(earlier, rule)
       and law.in_possession(earlier + [entry], rule) < 0
+    :no_such_fish(species, length) => entry is :removed_one(fish)
+      and fish.species == species
+      and fish.length == length
+      and not law.cooler(earlier, species).has(length)
   }
 }
 
@@ -178,17 +183,17 @@ fn Ledger.refusal(self, entry: Entry) -> Refusal? {
   claim if result is some(refusal) { refusal.is_true(@entries, entry, @rules()) }
 
   prove every tally in @tallies {
-    (tally.refusal(entry) is none) == law.is_obeyed(@entries + [entry], tally.rule)
+    (tally.refusal(entry, @cooler) is none) == law.is_obeyed(@entries + [entry], tally.rule)
   }
 
   prove every tally in @tallies {
-    if tally.refusal(entry) is some(refusal) { refusal.cites(tally.rule, @entries, entry) }
+    if tally.refusal(entry, @cooler) is some(refusal) { refusal.cites(tally.rule, @entries, entry) }
   }
 
   species = try entry.species()
   if not @knows(species) { return :unknown_species(species) }
   for tally in @tallies {
-    if tally.refusal(entry) is some(refusal) { return refusal }
+    if tally.refusal(entry, @cooler) is some(refusal) { return refusal }
   }
 
   none
@@ -230,13 +235,24 @@ fn Tally.room(self) -> Int? {
   tighter(@rule.daily.map(limit => limit - @today), @rule.possession.map(limit => limit - @held))
 }
 
-fn Tally.refusal(self, entry: Entry) -> Refusal? {
+fn Tally.refusal(self, entry: Entry, cooler: Cooler) -> Refusal? {
   match entry {
     :caught(fish) if fish.fate is :kept and @rule.covers(fish.species) =>
       @refusal_to_keep(fish.length)
-    :removed(removal) if @rule.covers(removal.species) and removal.count > @held =>
-      :too_few_held(@rule.name, @held)
-    :caught(_) | :removed(_) | :next_day => none
+    :removed_one(fish)
+      if @rule.is_species(fish.species) and not cooler.lengths(fish.species).has(fish.length) =>
+        :no_such_fish(fish.species, fish.length)
+    _ if @leaving(entry) > @held => :too_few_held(@rule.name, @held)
+    else => none
+  }
+}
+
+// How many of the fish that count toward the rule the entry would take out of the cooler.
+fn Tally.leaving(self, entry: Entry) -> Int {
+  match entry {
+    :removed(removal) if @rule.covers(removal.species) => removal.count
+    :removed_one(fish) if @rule.covers(fish.species) => 1
+    else => 0
   }
 }
 
@@ -261,7 +277,7 @@ fn Tally.count(edit self, entry: Entry) {
       @today += 1
       @held += 1
     }
-    :removed(removal) => if @rule.covers(removal.species) { @held -= removal.count }
+    :removed(_) | :removed_one(_) => @held -= @leaving(entry)
     :next_day => @today = 0
   }
 }

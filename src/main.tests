@@ -191,6 +191,19 @@ test "whatever fails, an entry is saved whole or not at all" with scenarios {
   })
 }
 
+test "two sessions can't both eat the same fish" with scenarios {
+  other = each("gave walleye 17.5", "ate 1 walleye", "fix 1 walleye 16 kept", "cooler")
+  with_tool(() => {
+    write_file("trip", one_walleye)
+    check_concurrent(
+      "rules trip",
+      "rules trip",
+      first_input: "ate walleye 17.5",
+      second_input: other,
+    )
+  })
+}
+
 test "two sessions can't both keep the last fish" with scenarios {
   other = each("walleye 15 kept", "ate 1 walleye", "next day", "status")
   with_tool(() => {
@@ -270,6 +283,57 @@ test "the cooler lists its fish by length, and a count takes the shortest at tha
     _ = answers("fix 2 perch 12 kept")
     expect answers("cooler") == ["In the cooler", "  perch: 8, 12"]
     expect answers("help").any(line => line.starts_with("cooler "))
+  })
+}
+
+// The first line of each answer, and the rest of those that have no rows.
+fn without_rows(input: Str) -> List<Text> {
+  answers(input).filter(line => not line.contains(" today "))
+}
+
+test "a fish can be eaten or given away by its length, if it's in the cooler" with scenarios {
+  input = """
+    ate pike 30
+    ate 1 perch
+    perch 8 kept
+    gave perch 9.5
+    gave perch 10
+    ate zander 20
+    ate pike 24
+    ate pike 24
+    cooler
+    """
+  with_tool(() => {
+    write_file("rules", "species pike: no limit\nspecies perch: no limit")
+    _ = answers("perch 10 kept\nperch 9.5 kept\nperch 10 kept\npike 24 kept\npike 30 released")
+    expect without_rows(input) == [
+      "Refused: you have no pike of 30 in possession.",
+      "Logged #6: ate 1 perch",
+      "Logged #7: perch 8 kept",
+      "Refused: you have no perch of 9.5 in possession.",
+      "Logged #8: gave perch 10",
+      "Refused: the rules have no species 'zander'.",
+      "Logged #9: ate pike 24",
+      "Refused: you have no pike of 24 in possession.",
+      "In the cooler",
+      "  perch: 8, 10",
+    ]
+    expect without_rows("fix 8\nfix 4 pike 25 kept") == [
+      "#8 is: gave perch 10",
+      "Refused: #9, ate pike 24, would break a rule: you have no pike of 24 in possession.",
+    ]
+    expect answers("help").count(line => line.contains(" walleye 29 ")) == 2
+  })
+}
+
+test "a saved trip that eats a fish that it never kept isn't opened" with scenarios {
+  eaten = `{"removed_one":{"species":"walleye","length":17.000,"disposal":"ate"}}`
+  with_tool(() => {
+    write_file("trip", one_walleye.replace("]", ",{eaten}]"))
+    expect run_command("rules trip") == fatal(
+      "these rules don't fit the saved trip, since #2, ate walleye 17, would break a rule: "
+        + "you have no walleye of 17 in possession"
+    )
   })
 }
 

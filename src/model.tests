@@ -32,12 +32,14 @@ pub type Event =
   | release(Kind, Inches)
   | eat(Kind, Few)
   | give(Kind, Few)
+  | eat_one(Kind, Halves)
   | sleep
 
 pub type Step =
   | add(Event)
   | add_then_sleep(Event)
   | keep_several(List<Kind>)  // This is what fills a bag in a short trip.
+  | eat_held(Position)        // This names a fish that's in the cooler.
   | fix(Position, Event)
   | delete(Position)
   | status
@@ -51,6 +53,7 @@ fn Event.typed(self) -> Text {
     :release(kind, inches) => "{kind.written} {inches} released"
     :eat(kind, count) => "ate {count} {kind.written}"
     :give(kind, count) => "gave {count} {kind.written}"
+    :eat_one(kind, halves) => "ate {kind.written} {halves_text(halves)}"
     :sleep => "next day"
   }
 }
@@ -58,7 +61,7 @@ fn Event.typed(self) -> Text {
 fn Event.kind(self) -> Kind? {
   match self {
     :keep(kind, _) | :keep_small(kind) | :keep_halves(kind, _) | :release(kind, _) => kind
-    :eat(kind, _) | :give(kind, _) => kind
+    :eat(kind, _) | :give(kind, _) | :eat_one(kind, _) => kind
     :sleep => none
   }
 }
@@ -86,6 +89,10 @@ fn cooler_after(trip: [Event]) -> List<Catch> {
       for halves in lengths_of(kind, cooler).first_items(count) {
         _ = cooler.remove(cooler.find(Catch { kind, halves }) else panic("it was just listed"))
       }
+    }
+
+    if event is :eat_one(kind, halves) and cooler.find(Catch { kind, halves }) is some(at) {
+      _ = cooler.remove(at)
     }
   }
 
@@ -188,6 +195,7 @@ pub fn Model.new(take season: List<Regulation>, steps: [Step]) -> Model {
       :add(event) => model.add(event)
       :add_then_sleep(event) => for next in [event, :sleep] { model.add(next) }
       :keep_several(kinds) => for kind in kinds.first_items(4) { model.add(:keep_small(kind)) }
+      :eat_held(at) => model.eat_held(at)
       :fix(number, event) => model.correct("fix {number} {event.typed()}", number, [event])
       :delete(number) => model.correct("delete {number}", number, [])
       :status => model.show("status", model.status())
@@ -197,6 +205,14 @@ pub fn Model.new(take season: List<Regulation>, steps: [Step]) -> Model {
 
   model.show("cooler", model.cooler())
   model
+}
+
+fn Model.eat_held(edit self, at: Position) {
+  held = cooler_after(@trip)
+    .filter_map(fish => Halves.of(fish.halves).map(halves => (fish.kind, halves)))
+  if held.is_empty() { return }
+  (kind, halves) = held[at % held.size]
+  @add(:eat_one(kind, halves))
 }
 
 fn Model.show(edit self, line: Str, shown: [Text]) {
@@ -300,6 +316,12 @@ fn Model.broken_by(self, earlier: [Event], event: Event) -> List<Text> {
     if event is :eat(kind, count) | :give(kind, count) and rule.name == kind.written {
       (_, held) = rule.counts(earlier)
       if count > held { reasons.push("you have {held} {rule.name} in possession") }
+    }
+
+    if event is :eat_one(kind, halves)
+        and rule.name == kind.written
+        and not cooler_after(earlier).has(Catch { kind, halves }) {
+      reasons.push("you have no {rule.name} of {halves_text(halves)} in possession")
     }
   }
 

@@ -86,5 +86,6 @@ pub fn reason(refusal: Refusal) -> Text {
     :daily_limit(name, limit) => "the daily limit for {name} is {limit}"
     :possession_limit(name, limit) => "the possession limit for {name} is {limit}"
     :too_few_held(name, held) => "you have {held} {name} in possession"
+    :no_such_fish(species, length) => "you have no {species} of {length_text(length)} in possession"
   }
 }

@@ -2,7 +2,7 @@
 // they're read. Each line starts from the file, so several sessions can share one trip.
 import io
 import json { Json }
-import ./entry { Entry, Fish, Removal }
+import ./entry { Entry, Fish, Removal, SingleRemoval }
 import ./law
 import ./ledger { Conflict, Ledger }
 import ./rules { Rule }
@@ -77,6 +77,7 @@ fn respelled(entry: Entry, rules: [Rule]) -> Entry {
   match entry {
     :caught(fish) => :caught(Fish { ..fish, species: parse_name(fish.species) })
     :removed(removal) => :removed(Removal { ..removal, species: parse_name(removal.species) })
+    :removed_one(fish) => :removed_one(SingleRemoval { ..fish, species: parse_name(fish.species) })
     :next_day => :next_day
   }
 }

@@ -1,4 +1,4 @@
-import ./entry { Disposal, Fate, Fish, Removal }
+import ./entry { Disposal, Fate, Fish, Removal, SingleRemoval }
 import ./words { parse_name }
 
 fn trip_with(species: Str, fate: Fate, disposal: Disposal) -> List<Entry> {
@@ -7,6 +7,8 @@ fn trip_with(species: Str, fate: Fate, disposal: Disposal) -> List<Entry> {
     :next_day,
     :caught(Fish { species, length: 20, fate }),
     :removed(Removal { species, count: 1, disposal }),
+    :caught(Fish { species, length: 29, fate: :kept }),
+    :removed_one(SingleRemoval { species, length: 29, disposal }),
   ]
 }
 
