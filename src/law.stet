@@ -6,19 +6,31 @@ import ./rules { Length, Rule }
 pub spec fn applies(rule: Rule, species: Str) -> Bool {
   match rule.scope {
     :species(_) => species == rule.name
-    :group(members) => any member in members { member == species }
+    :group(members) | :size(members, _) => any member in members { member == species }
   }
+}
+
+pub spec fn counts(rule: Rule, species: Str, length: Length) -> Bool {
+  applies(rule, species) and if rule.scope is :size(_, over) { length > over }
 }
 
 // The fish that one entry keeps, and those that it eats or gives away, of those under the rule.
 pub spec fn kept(entry: Entry, rule: Rule) -> Int {
-  if entry is :caught(fish) and fish.fate is :kept and applies(rule, fish.species) { 1 } else { 0 }
+  match entry {
+    :caught(fish) if fish.fate is :kept and counts(rule, fish.species, fish.length) => 1
+    else => 0
+  }
 }
 
-pub spec fn removed(entry: Entry, rule: Rule) -> Int {
+pub spec fn removed(earlier: [Entry], entry: Entry, rule: Rule) -> Int {
   match entry {
-    :removed(removal) if applies(rule, removal.species) => removal.count
-    :removed_one(fish) if applies(rule, fish.species) => 1
+    :removed(removal) if applies(rule, removal.species) => if rule.scope is :size(_, over) {
+      held = cooler(earlier, removal.species)
+      held[..min(removal.count, held.size)].count(length => length > over)
+    } else {
+      removal.count
+    }
+    :removed_one(fish) if counts(rule, fish.species, fish.length) => 1
     else => 0
   }
 }
@@ -48,15 +60,32 @@ pub spec fn kept_today(entries: [Entry], rule: Rule) -> Int {
 }
 
 pub spec fn in_possession(entries: [Entry], rule: Rule) -> Int {
-  entries.sum(entry => kept(entry, rule)) - entries.sum(entry => removed(entry, rule))
+  last = entries.last() else return 0
+  earlier = entries[..entries.size - 1]
+  in_possession(earlier, rule) + kept(last, rule) - removed(earlier, last, rule)
+}
+
+pub spec fn protects(rule: Rule, species: Str, length: Length) -> Bool {
+  species == rule.name
+    and rule.scope is :species(slots)
+    and any slot in slots { slot.shortest <= length and length <= slot.longest }
 }
 
 pub spec fn keeps_protected_fish(entry: Entry, rule: Rule) -> Bool {
-  entry is :caught(fish)
-    and fish.fate is :kept
-    and fish.species == rule.name
-    and rule.scope is :species(slots)
-    and any slot in slots { slot.shortest <= fish.length and fish.length <= slot.longest }
+  entry is :caught(fish) and fish.fate is :kept and protects(rule, fish.species, fish.length)
+}
+
+pub spec fn is_protected(species: Str, length: Length, rules: [Rule]) -> Bool {
+  any rule in rules { protects(rule, species, length) }
+}
+
+// Whether no fish of the species could be kept without counting toward the rule.
+pub spec fn is_unavoidable(rule: Rule, species: Str, rules: [Rule]) -> Bool {
+  applies(rule, species) and every length: Length {
+    if length > 0 {
+      counts(rule, species, length) or is_protected(species, length, rules)
+    }
+  }
 }
 
 pub spec fn takes_missing_fish(earlier: [Entry], entry: Entry, rule: Rule) -> Bool {

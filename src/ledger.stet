@@ -124,7 +124,7 @@ pub fn Ledger.record(edit self, entry: Entry) {
   spec rules = @rules()
   prove law.is_named(entry, rules)
   prove every earlier in @entries { law.is_named(earlier, rules) }
-  for edit tally in @tallies { tally.count(entry) }
+  for edit tally in @tallies { tally.count(entry, @cooler) }
   @cooler.apply(entry)
   @entries.push(entry)
   prove @rules() == rules
@@ -205,8 +205,8 @@ fn Ledger.knows(self, species: Str) -> Bool {
   @tallies.any(tally => tally.rule.is_species(species))
 }
 
-// How many more of the species may be kept today, under all the limits that cover it. Returns none
-// if it has no limit.
+// How many more of the species may be kept today, under all the limits that no fish of it could
+// avoid. Returns none if there's no such limit.
 pub fn Ledger.room_for(self, species: Str) -> Int? {
   claim match result {
     some(room) => room >= 0 and @has_room(species, room) and not @has_room(species, room + 1)
@@ -215,7 +215,7 @@ pub fn Ledger.room_for(self, species: Str) -> Int? {
 
   var room: Int? = none
   for tally in @tallies {
-    if tally.rule.covers(species) { room = tighter(room, tally.room()) }
+    if @is_unavoidable(tally.rule, species) { room = tighter(room, tally.room()) }
   }
 
   room
@@ -223,8 +223,31 @@ pub fn Ledger.room_for(self, species: Str) -> Int? {
 
 spec fn Ledger.has_room(self, species: Str, more: Int) -> Bool {
   every tally in @tallies {
-    if law.applies(tally.rule, species) { law.has_room(@entries, tally.rule, more) }
+    if law.is_unavoidable(tally.rule, species, @rules()) {
+      law.has_room(@entries, tally.rule, more)
+    }
   }
+}
+
+// Whether every fish of the species that the slots let the angler keep counts toward the rule.
+fn Ledger.is_unavoidable(self, rule: Rule, species: Str) -> Bool {
+  if not rule.covers(species) { return false }
+  :size(_, over) = rule.scope else return true
+  var protected: Length = 0  // as is every length below it
+  while protected < over {
+    slot = @slot_at(species, protected + Length.units(1)) else return false
+    protected = slot.longest
+  }
+
+  true
+}
+
+fn Ledger.slot_at(self, species: Str, length: Length) -> Slot? {
+  for tally in @tallies {
+    if tally.rule.is_species(species) and tally.rule.slot_at(length) is some(slot) { return slot }
+  }
+
+  none
 }
 
 fn tighter(a: Int?, b: Int?) -> Int? {
@@ -237,32 +260,31 @@ fn Tally.room(self) -> Int? {
 
 fn Tally.refusal(self, entry: Entry, cooler: Cooler) -> Refusal? {
   match entry {
-    :caught(fish) if fish.fate is :kept and @rule.covers(fish.species) =>
+    :caught(fish) if fish.fate is :kept and @rule.counts(fish.species, fish.length) =>
       @refusal_to_keep(fish.length)
     :removed_one(fish)
       if @rule.is_species(fish.species) and not cooler.lengths(fish.species).has(fish.length) =>
         :no_such_fish(fish.species, fish.length)
-    _ if @leaving(entry) > @held => :too_few_held(@rule.name, @held)
+    _ if @leaving(entry, cooler) > @held => :too_few_held(@rule.name, @held)
     else => none
   }
 }
 
 // How many of the fish that count toward the rule the entry would take out of the cooler.
-fn Tally.leaving(self, entry: Entry) -> Int {
+fn Tally.leaving(self, entry: Entry, cooler: Cooler) -> Int {
   match entry {
-    :removed(removal) if @rule.covers(removal.species) => removal.count
-    :removed_one(fish) if @rule.covers(fish.species) => 1
+    :removed(removal) if @rule.covers(removal.species) => if @rule.scope is :size(_, over) {
+      cooler.lengths(removal.species).first_items(removal.count).count(length => length > over)
+    } else {
+      removal.count
+    }
+    :removed_one(fish) if @rule.counts(fish.species, fish.length) => 1
     else => 0
   }
 }
 
 fn Tally.refusal_to_keep(self, length: Length) -> Refusal? {
-  if @rule.scope is :species(slots) {
-    for slot in slots {
-      if slot.shortest <= length <= slot.longest { return :in_slot(@rule.name, slot) }
-    }
-  }
-
+  if @rule.slot_at(length) is some(slot) { return :in_slot(@rule.name, slot) }
   if @rule.daily is some(limit) and @today >= limit { return :daily_limit(@rule.name, limit) }
   if @rule.possession is some(limit) and @held >= limit {
     return :possession_limit(@rule.name, limit)
@@ -271,13 +293,14 @@ fn Tally.refusal_to_keep(self, length: Length) -> Refusal? {
   none
 }
 
-fn Tally.count(edit self, entry: Entry) {
+// The cooler is as it was before the entry.
+fn Tally.count(edit self, entry: Entry, cooler: Cooler) {
   match entry {
-    :caught(fish) => if fish.fate is :kept and @rule.covers(fish.species) {
+    :caught(fish) => if fish.fate is :kept and @rule.counts(fish.species, fish.length) {
       @today += 1
       @held += 1
     }
-    :removed(_) | :removed_one(_) => @held -= @leaving(entry)
+    :removed(_) | :removed_one(_) => @held -= @leaving(entry, cooler)
     :next_day => @today = 0
   }
 }

@@ -1,4 +1,4 @@
-import ./entry { Fish, FishCount, Removal }
+import ./entry { Fish, FishCount, Removal, SingleRemoval }
 import ./rules_file
 
 const season = """
@@ -109,4 +109,69 @@ test "an entry that a later one relies on can't be deleted" {
     ledger_with([keep("walleye"), keep("walleye"), :next_day, keep("walleye"), eat(3, "walleye")])
   expect ledger.correct(0, none) fails Conflict { number: 5, refusal: :too_few_held(_, 2), .. }
   expect ledger.correct(2, none) fails Conflict { number: 4, refusal: :daily_limit(_, 2), .. }
+}
+
+fn eat_one(species: Str, length: Length) -> Entry {
+  :removed_one(SingleRemoval { species, length, disposal: :ate })
+}
+
+// Between them, walleye and sauger are limited to one a day over 28, and two in possession.
+fn sized_ledger_with(entries: [Entry]) -> Ledger {
+  big = Rule { name: "big", scope: :size(["walleye", "sauger"], 28), daily: 1, possession: 2 }
+  rules =
+    rules_file.parse("species walleye: no limit\nspecies sauger: no limit\nspecies pike: no limit")
+  Ledger.replay(rules + [big], entries)
+}
+
+test "a size limit counts only its own species, and only above its length" {
+  var ledger = sized_ledger_with([keep("walleye", 28), keep("pike", 40), keep("walleye", 28.001)])
+  expect ledger.record(keep(each("walleye", "sauger"), 28.001)) fails :daily_limit("big", 1)
+  ledger.record(keep("sauger", 28))
+  ledger.record(eat_one("walleye", 28.001))
+  expect ledger.record(keep("walleye", 30)) fails :daily_limit("big", 1)
+}
+
+test "only a big fish that leaves the cooler makes room for another" {
+  full: List<Entry> = [
+    keep("walleye", 29),
+    keep("walleye", 17),
+    :next_day,
+    keep("sauger", 30),
+    :next_day,
+  ]
+  small = each(eat(1, "walleye"), eat_one("walleye", 17))
+  var ledger = sized_ledger_with(full + [small])
+  expect ledger.record(keep("walleye", 31)) fails :possession_limit("big", 2)
+
+  // The sauger is the shortest of its species, though not of the limit's.
+  big = each(eat(2, "walleye"), eat_one("walleye", 29), eat(1, "sauger"))
+  ledger = sized_ledger_with(full + [big, keep("walleye", 31)])
+  expect ledger.tallies[3].held == 2
+}
+
+type Tiny = Int where 0 <= it <= 6
+
+// The lengths are so small that every one of them can be tried.
+test "the room is the most fish of any one length that would be accepted" (
+  ends: List<(Tiny, Tiny)>,
+  sizes: List<(Tiny, Tiny)>,
+) {
+  slots = ends.first_items(4)
+    .map(((a, b)) => Slot { shortest: Length.units(min(a, b)), longest: Length.units(max(a, b)) })
+  var rules: List<Rule> = [Rule { name: "pike", scope: :species(slots), daily: 7 }]
+  for (over, daily) in sizes.first_items(3) {
+    rules.push(Rule { name: "big", scope: :size(["pike"], Length.units(over)), daily })
+  }
+
+  var most = 0
+  for units in 1..=7 {
+    var ledger = Ledger.new(rules)
+    for _ in 0..8 {
+      ledger.record(keep("pike", Length.units(units))) catch _ {}
+    }
+
+    most = max(most, ledger.entries.size)
+  }
+
+  expect Ledger.new(rules).room_for("pike") == most
 }

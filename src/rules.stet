@@ -1,4 +1,5 @@
-// The season's rules: the limits on each species and each group of species, and the slots.
+// The season's rules: the limits on each species, each group of species and each size, and the
+// slots.
 
 // A length, in whichever unit the rules use. Three places are enough for eighths of an inch.
 pub type Length = Decimal(3)
@@ -8,17 +9,31 @@ pub type Limit = Int where it >= 0
 // The lengths that may not be kept, including both ends.
 pub data Slot { shortest: Length, longest: Length } where 0 <= shortest <= longest
 
-pub type Scope = species(slots: List<Slot>) | group(members: List<Text>)
+pub type Scope =
+  | species(slots: List<Slot>)
+  | group(members: List<Text>)
+  | size(members: List<Text>, over: Length)  // only the fish that are longer than `over`
 
-// The rule for one species or one group. A limit that's none doesn't apply.
+// The rule for one species, one group or one size. A limit that's none doesn't apply.
 pub data Rule { name: Text, scope: Scope, daily: Limit? = none, possession: Limit? = none }
 
-// Whether a fish of this species counts toward the rule's limits.
+// Whether the rule limits this species, at any length.
 pub fn Rule.covers(self, species: Str) -> Bool {
   match @scope {
     :species(_) => @name == species
-    :group(members) => members.any(member => member == species)
+    :group(members) | :size(members, _) => members.any(member => member == species)
   }
+}
+
+// Whether this fish counts toward the rule's limits.
+pub fn Rule.counts(self, species: Str, length: Length) -> Bool {
+  @covers(species) and if @scope is :size(_, over) { length > over } else { true }
+}
+
+// The first of the rule's slots that protects this length.
+pub fn Rule.slot_at(self, length: Length) -> Slot? {
+  :species(slots) = @scope else return none
+  slots.first_where(slot => slot.shortest <= length <= slot.longest)
 }
 
 // Whether this is the species' own rule, which every species in the rules has.

@@ -88,7 +88,9 @@ fn add_term(edit rule: Rule, term: Str) {
     ("possession", some(number)) => set_limit(edit rule.possession, "possession", number)
     ("slot", some(range)) => match edit rule.scope {
       :species(slots) => slots.push(parse_slot(range))
-      :group(_) => fail BadLine { reason: "a slot belongs on a species, not on a group" }
+      :group(_) | :size(_, _) => fail BadLine {
+        reason: "a slot belongs on a species, not on a group",
+      }
     }
     else => fail BadLine {
       reason: "expected 'daily N', 'possession N' or 'slot A-B', not '{term}'",
