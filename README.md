@@ -18,7 +18,8 @@ trip. That's saved after each accepted line, so run the same command to carry on
       walleye         today 1 of 4, 3 left  possession 1 of 8, 7 left    may keep 3
       walleye/sauger  today 1 of 6, 5 left  possession 1 of 12, 11 left
 
-"May keep" is how many more you can keep today, under all of that species' limits together.
+"May keep" is how many more you can keep today, under all of that species' limits together. A size
+limit is left out of it unless slots protect every length up to and including that size.
 
 | Type | To |
 |-|-|
@@ -46,11 +47,16 @@ printed. The last line may still have been logged, so look at the ledger before 
     species walleye: daily 4, possession 8, slot 19.5-28
     species sauger: daily 6, possession 12
     group walleye/sauger = walleye + sauger: daily 6, possession 12
+    size walleye over 28: daily 1, possession 2
     species carp: no limit  # a comment
 
 A limit that's left out doesn't apply. A species may have several slots, each of which includes both
 of its ends, and may be in several groups, which come after it. Lengths are in any one unit, with up
 to three decimals. Capitals don't matter, here or in what you type.
+
+A size line limits the kept fish of a species or a group, from an earlier line, that are longer than
+its length, so a fish of exactly 28 doesn't count above. A name may have several. A fish counts
+toward each one that it exceeds, and toward all of its other limits, and slots still apply.
 
 ## What's proved
 These hold for any rules and entries, once they've been read from text, and for a trip that has been

@@ -1,10 +1,11 @@
-// Reads the rules file, which has a line for each species and each group:
+// Reads the rules file, which has a line for each species, each group and each size limit:
 //
 //     species walleye: daily 4, possession 8, slot 19.5-28
 //     group walleye and sauger = walleye + sauger: daily 6, possession 12
+//     size walleye over 28: daily 1, possession 2
 import ./entry { Fate }
 import ./rules { Limit, Rule, Slot }
-import ./words { parse_length, parse_name, split_lines }
+import ./words { length_text, parse_length, parse_name, split_lines }
 
 pub type Mistake = in_line(number: Int, reason: Text) | no_species
 
@@ -29,10 +30,14 @@ fn parse_rule(line: Str, above: [Rule]) -> Rule {
   var rule = match heading.cut(' ') {
     ("species", some(name)) => Rule { name: species_name(name), scope: :species([]) }
     ("group", some(group)) => parse_group(group, above)
-    else => fail BadLine { reason: "expected 'species NAME: …' or 'group NAME = A + B: …'" }
+    ("size", some(size)) => parse_size(size, above)
+    else => fail BadLine {
+      reason: "expected 'species NAME: …', 'group NAME = A + B: …' or 'size NAME over LENGTH: …'",
+    }
   }
 
-  if above.any(other => other.name == rule.name) {
+  // A species or a group may happen to have the name that a size limit is given.
+  if above.any(other => other.name == rule.name and is_size(other) == is_size(rule)) {
     fail BadLine { reason: "'{rule.name}' already has a rule" }
   }
 
@@ -82,15 +87,36 @@ fn parse_group(text: Str, above: [Rule]) -> Rule {
   Rule { name: checked_name(name), scope: :group(members) }
 }
 
+// It's read from its end, since a name may have several words, and "over" may be one of them.
+fn parse_size(text: Str, above: [Rule]) -> Rule {
+  words = text.words().list()
+  if words.size < 3 or words[words.size - 2] != "over" {
+    fail BadLine { reason: "expected 'size NAME over LENGTH'" }
+  }
+
+  name = checked_name(words[..words.size - 2].join(" "))
+  limited = above.first_where(rule => rule.name == name and not is_size(rule))
+    else fail BadLine { reason: "'{name}' isn't a species or a group on an earlier line" }
+  members: List<Text> = if limited.scope is :group(listed) { listed } else { [name] }
+
+  written = words[words.size - 1]
+  if parse_length(written) is some(over) and over > 0 {
+    return Rule { name: "{name} over {length_text(over)}", scope: :size(members, over) }
+  }
+
+  fail BadLine { reason: "'{written}' isn't a length above 0, with at most three decimals" }
+}
+
+fn is_size(rule: Rule) -> Bool { rule.scope is :size(_, _) }
+
 fn add_term(edit rule: Rule, term: Str) {
   match term.cut(' ') {
     ("daily", some(number)) => set_limit(edit rule.daily, "daily", number)
     ("possession", some(number)) => set_limit(edit rule.possession, "possession", number)
     ("slot", some(range)) => match edit rule.scope {
       :species(slots) => slots.push(parse_slot(range))
-      :group(_) | :size(_, _) => fail BadLine {
-        reason: "a slot belongs on a species, not on a group",
-      }
+      :group(_) => fail BadLine { reason: "a slot belongs on a species, not on a group" }
+      :size(_, _) => fail BadLine { reason: "a slot belongs on a species, not on a size limit" }
     }
     else => fail BadLine {
       reason: "expected 'daily N', 'possession N' or 'slot A-B', not '{term}'",

@@ -17,6 +17,35 @@ test "species, slots and groups are read" {
   ]
 }
 
+test "size limits are read, for a species or a group" {
+  text = """
+    species pike: no limit
+    species perch: no limit
+    group left over = pike + perch: daily 5
+    size Pike over 028.50 : daily 1, possession 2
+    size pike over 20: no limit
+    size left over over 20: possession 0
+    """
+  expect parse(text)[3..] == [
+    Rule { name: "pike over 28.5", scope: :size(["pike"], 28.5), daily: 1, possession: 2 },
+    Rule { name: "pike over 20", scope: :size(["pike"], 20) },
+    Rule { name: "left over over 20", scope: :size(["pike", "perch"], 20), possession: 0 },
+  ]
+}
+
+test "a size limit can't be repeated or built on, but a species may have its name" {
+  above = "species pike: no limit\nsize pike over 28: daily 1\n"
+  expect parse(above + "size Pike over 28.0: possession 2") fails Mistake.in_line(
+    3,
+    "'pike over 28' already has a rule",
+  )
+  expect parse(
+    above + each("size pike over 28 over 30", "group all = pike over 28") + ": daily 1"
+  ) fails :in_line(3, _)
+  expect parse(above + "species pike over 28: daily 1\nsize pike over 28 over 30: daily 1")[3].scope
+    == :size(["pike over 28"], 30)
+}
+
 expect parse("\u{feff}species pike: daily 3\r\n")
   == [Rule { name: "pike", scope: :species([]), daily: 3 }]
 
@@ -29,7 +58,10 @@ test "a comment ends with its line, even at a bare CR or a line separator" {
 }
 
 const bad_lines: List<(Text, Text)> = [
-  ("perch: daily 3", "expected 'species NAME: …' or 'group NAME = A + B: …'"),
+  (
+    "perch: daily 3",
+    "expected 'species NAME: …', 'group NAME = A + B: …' or 'size NAME over LENGTH: …'",
+  ),
   ("species perch daily 3", "expected a colon, and then the limits or 'no limit'"),
   ("species : daily 3", "a name is missing"),
   ("species a + b: daily 3", "a name can't contain =, + or a control character"),
@@ -49,6 +81,18 @@ const bad_lines: List<(Text, Text)> = [
   ("group all = pike + perch: daily 3", "'perch' isn't a species on an earlier line"),
   ("group all = pike + pike: daily 3", "'pike' is listed twice"),
   ("group all = pike: slot 1-2", "a slot belongs on a species, not on a group"),
+  ("size pike 28: daily 1", "expected 'size NAME over LENGTH'"),
+  ("size over 28: daily 1", "expected 'size NAME over LENGTH'"),
+  ("size pike over 28 daily 1", "expected 'size NAME over LENGTH'"),
+  ("size pike over 28", "expected a colon, and then the limits or 'no limit'"),
+  ("size perch over 28: daily 1", "'perch' isn't a species or a group on an earlier line"),
+  ("size pike over 0: daily 1", "'0' isn't a length above 0, with at most three decimals"),
+  (
+    "size pike over 1.0005: daily 1",
+    "'1.0005' isn't a length above 0, with at most three decimals",
+  ),
+  ("size pike over 28in: daily 1", "'28in' isn't a length above 0, with at most three decimals"),
+  ("size pike over 28: slot 1-2", "a slot belongs on a species, not on a size limit"),
 ]
 
 test "a mistake is reported with its line" {
@@ -57,7 +101,8 @@ test "a mistake is reported with its line" {
 }
 
 test "a damaged file is read or refused, and never panics" (position: u16, new_text: Text) {
-  text = "species a: daily 1, possession 2, slot 3-4.5\ngroup g = a: daily 1"
+  text =
+    "species a: daily 1, possession 2, slot 3-4.5\ngroup g = a: daily 1\nsize g over 5: daily 1"
   at = Int(position) % text.size
   _ = parse("{text[..at]}{new_text}{text[at + 1..]}") catch _ {}
 }
