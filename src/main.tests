@@ -5,7 +5,7 @@ import server/scenarios {
   HostProcess, becomes_true, start_command, CommandResult, check_all_or_nothing, check_concurrent,
   power_loss, read_file, remove_file, run_command, write_file,
 }
-import ./model { DrawnSeason, Ending, Model, Step }
+import ./model { DrawnSeason, DrawnSizes, Ending, Model, Step }
 
 const season = """
   species walleye: daily 2, possession 3, slot 19.5-28
@@ -896,4 +896,16 @@ test "any trip is answered as the model says" (steps: List<Step>) with scenarios
 test "any trip in any season is answered as the model says" (drawn: DrawnSeason, steps: List<Step>)
     with scenarios {
   check_against(Model(drawn.regulations(), steps))
+}
+
+test "any trip under size limits is answered as the model says" (steps: List<Step>) with scenarios {
+  check_against(Model(model.sized_season, steps))
+}
+
+test "any trip under any size limits is answered as the model says" (
+  drawn: DrawnSeason,
+  sizes: DrawnSizes,
+  steps: List<Step>,
+) with scenarios {
+  check_against(Model(sizes.added_to(drawn.regulations()), steps))
 }

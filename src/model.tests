@@ -24,7 +24,7 @@ type Halves = Int where 21 <= it <= 33  // from below any Inches to above them a
 type Few = Int where 1 <= it <= 2
 type Position = Int where 0 <= it <= 5
 
-// A small fish is below every slot.
+// A small fish is below every size limit, and every slot but a minimum length.
 pub type Event =
   | keep(Kind, Inches)
   | keep_small(Kind)
@@ -39,7 +39,8 @@ pub type Step =
   | add(Event)
   | add_then_sleep(Event)
   | keep_several(List<Kind>)  // This is what fills a bag in a short trip.
-  | eat_held(Position)        // This names a fish that's in the cooler.
+  | keep_varied(List<(Kind, Halves)>)
+  | eat_held(Position)  // This names a fish that's in the cooler.
   | fix(Position, Event)
   | delete(Position)
   | status
@@ -111,6 +112,7 @@ pub data Regulation {
   daily: Int? = none,
   possession: Int? = none,
   slots: List<(Int, Int)> = [],
+  over: Int? = none,  // for a size limit, which is otherwise like a group
 }
 
 // Its limits are small, so that short trips reach them.
@@ -118,6 +120,17 @@ pub const tight_season: List<Regulation> = [
   Regulation { name: "bass", kinds: [:bass], daily: 1, possession: 2, slots: [(12, 15)] },
   Regulation { name: "crappie", kinds: [:crappie], daily: 2, possession: 2 },
   Regulation { name: "panfish", kinds: [:bass, :crappie], is_group: true, daily: 2, possession: 3 },
+]
+
+// Only its size limits are tight, so that the cooler fills with fish of many lengths.
+pub const sized_season: List<Regulation> = [
+  Regulation { name: "bass", kinds: [:bass] },
+  Regulation { name: "bass over 13", kinds: [:bass], is_group: true, possession: 1, over: 13 },
+  Regulation { name: "crappie", kinds: [:crappie], slots: [(0, 12)] },
+  Regulation { name: "rock bass", kinds: [:rock_bass] },
+  Regulation { name: "all", kinds: Kind.all, is_group: true },
+  Regulation { name: "all over 15", kinds: Kind.all, is_group: true, daily: 1, over: 15 },
+  Regulation { name: "all over 12", kinds: Kind.all, is_group: true, possession: 3, over: 12 },
 ]
 
 const largest_limit = 4
@@ -149,6 +162,29 @@ pub fn DrawnSeason.regulations(self) -> List<Regulation> {
   season
 }
 
+// Size lines, each for any species or group and anywhere below it, and minimum lengths.
+pub data DrawnSizes { lines: List<(u8, u8, Inches, Limits)>, minimums: List<(Kind, Inches)> }
+
+pub fn DrawnSizes.added_to(self, plain: [Regulation]) -> List<Regulation> {
+  var season = copy plain
+  for (which, place, over, limits) in @lines.first_items(4) {
+    limited = plain[Int(which) % plain.size]
+    name = "{limited.name} over {over}"
+    if season.any(rule => rule.name == name) { continue }
+    above = season.find(limited) else panic("no line is taken out")
+    size = Regulation { ..limits.regulation(name, limited.kinds), is_group: true, over }
+    season.insert(above + 1 + Int(place) % (season.size - above), size)
+  }
+
+  for (kind, inches) in @minimums.first_items(2) {
+    for edit rule in season {
+      if rule.name == kind.written { rule.slots.push((0, inches)) }
+    }
+  }
+
+  season
+}
+
 fn DrawnSpecies.regulation(self, kind: Kind) -> Regulation {
   slots = @slots.first_items(3).map(((a, b)) => (Int(min(a, b)), Int(max(a, b))))
   Regulation { ..@limits.regulation(kind.written, [kind]), slots }
@@ -165,7 +201,14 @@ fn Regulation.written(self) -> Text {
   for (low, high) in @slots { terms.push("slot {low}-{high}") }
   if terms.is_empty() { terms.push("no limit") }
   members = @kinds.map(kind => copy kind.written).join(" + ")
-  heading = if @is_group { "group {@name} = {members}" } else { "species {@name}" }
+  heading = if @over is not none {
+    "size {@name}"
+  } else if @is_group {
+    "group {@name} = {members}"
+  } else {
+    "species {@name}"
+  }
+
   "{heading}: {terms.join(", ")}"
 }
 
@@ -180,11 +223,12 @@ fn Regulation.counts(self, trip: [Event]) -> (Int, Int) {
   (today, cooler_after(trip).count(fish => @limits(fish)))
 }
 
-fn Regulation.limits(self, fish: Catch) -> Bool { @kinds.has(fish.kind) }
+fn Regulation.limits(self, fish: Catch) -> Bool {
+  @kinds.has(fish.kind) and fish.halves > 2 * (@over else 0)
+}
 
-// What the program should print for a line. If several rules are broken it may name any of them, so
-// there's a choice of first lines.
-data Answer { line: Text, first_lines: List<Text>, rest: List<Text> = [] }
+// What the program should print for a line.
+data Answer { line: Text, first: Text, rest: List<Text> = [] }
 
 pub type Model { season: List<Regulation>, trip: List<Event> = [], answers: List<Answer> = [] }
 
@@ -195,6 +239,9 @@ pub fn Model.new(take season: List<Regulation>, steps: [Step]) -> Model {
       :add(event) => model.add(event)
       :add_then_sleep(event) => for next in [event, :sleep] { model.add(next) }
       :keep_several(kinds) => for kind in kinds.first_items(4) { model.add(:keep_small(kind)) }
+      :keep_varied(fish) => for (kind, halves) in fish.first_items(4) {
+        model.add(:keep_halves(kind, halves))
+      }
       :eat_held(at) => model.eat_held(at)
       :fix(number, event) => model.correct("fix {number} {event.typed()}", number, [event])
       :delete(number) => model.correct("delete {number}", number, [])
@@ -216,7 +263,7 @@ fn Model.eat_held(edit self, at: Position) {
 }
 
 fn Model.show(edit self, line: Str, shown: [Text]) {
-  @answers.push(Answer { line, first_lines: [shown[0]], rest: copy shown[1..] })
+  @answers.push(Answer { line, first: shown[0], rest: copy shown[1..] })
 }
 
 pub fn Model.rules_text(self) -> Text { @season.map(rule => rule.written()).join("\n") }
@@ -228,7 +275,7 @@ pub fn Model.expect_answers(self, output: [Text]) {
   var at = 0
   for answer in @answers {
     shown = output[at..].first_items(1 + answer.rest.size).map(line => single_spaced(line))
-    expect shown.first() is some(first) and answer.first_lines.has(first)
+    expect shown.first() is some(first) and first == answer.first
     expect (answer.line, copy shown[1..]) == (answer.line, answer.rest)
     at += shown.size
   }
@@ -251,21 +298,19 @@ fn single_spaced(line: Str) -> Text { line.words().list().join(" ") }
 
 fn Model.add(edit self, event: Event) {
   line = event.typed()
-  reasons = @broken_by(@trip, event)
-  if not reasons.is_empty() {
-    refusals = reasons.map(reason => "Refused: {reason}.")
-    return @answers.push(Answer { line, first_lines: refusals, rest: @rows(event.kind()) })
+  if @broken_by(@trip, event) is [reason, ..] {
+    return @answers.push(Answer { line, first: "Refused: {reason}.", rest: @rows(event.kind()) })
   }
 
   @trip.push(event)
   rest = if event is :sleep { @status() } else { @rows(event.kind()) }
-  @answers.push(Answer { line, first_lines: ["Logged #{@trip.size}: {line}"], rest })
+  @answers.push(Answer { line, first: "Logged #{@trip.size}: {line}", rest })
 }
 
 // Puts one event, or none, in place of the one that has this number.
 fn Model.correct(edit self, line: Str, number: Int, events: [Event]) {
   if number < 1 or number > @trip.size {
-    return @answers.push(Answer { line, first_lines: ["Refused: there's no entry #{number}."] })
+    return @answers.push(Answer { line, first: "Refused: there's no entry #{number}." })
   }
 
   wanted = @trip[..number - 1] + events + @trip[number..]
@@ -275,8 +320,8 @@ fn Model.correct(edit self, line: Str, number: Int, events: [Event]) {
     reasons = @broken_by(wanted[..index], event)
     if reasons.is_empty() { continue }
     blamed = "#{numbers[index]}, {event.typed()}"
-    refusals = reasons.map(reason => "Refused: {blamed}, would break a rule: {reason}.")
-    return @answers.push(Answer { line, first_lines: refusals, rest: @rows(event.kind()) })
+    refusal = "Refused: {blamed}, would break a rule: {reasons[0]}."
+    return @answers.push(Answer { line, first: refusal, rest: @rows(event.kind()) })
   }
 
   was = @trip[number - 1].typed()
@@ -287,10 +332,10 @@ fn Model.correct(edit self, line: Str, number: Int, events: [Event]) {
   }
 
   @trip = wanted
-  @answers.push(Answer { line, first_lines: [first], rest: @status() })
+  @answers.push(Answer { line, first, rest: @status() })
 }
 
-// Every rule that the event would break, if it came after `earlier`.
+// Every rule that the event would break, if it came after `earlier`, in the rules' order.
 fn Model.broken_by(self, earlier: [Event], event: Event) -> List<Text> {
   var reasons = List<Text>()
   if event.kind() is some(kind) and not @season.any(rule => rule.name == kind.written) {
@@ -366,12 +411,22 @@ fn used(count: Int, limit: Int?) -> Text {
   "{count} of {most}, {most - count} left"
 }
 
-// Keeps fish until one is refused. Returns none if none ever would be.
+// The most that could be kept at any length. Returns none if there's no end to them.
 fn Model.may_keep(self, kind: Kind) -> Int? {
+  var most = 0
+  for halves in 21..=33 {
+    most = max(most, try @times_accepted(:keep_halves(kind, halves)))
+  }
+
+  most
+}
+
+// Repeats the event until it's refused. Returns none if it never would be.
+fn Model.times_accepted(self, event: Event) -> Int? {
   var trip = copy @trip
   for more in 0..=largest_limit {
-    if not @broken_by(trip, :keep_small(kind)).is_empty() { return more }
-    trip.push(:keep_small(kind))
+    if not @broken_by(trip, event).is_empty() { return more }
+    trip.push(event)
   }
 
   none
