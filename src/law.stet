@@ -37,11 +37,25 @@ pub spec fn removed(earlier: [Entry], entry: Entry, rule: Rule) -> Int {
 
 // The length of each fish of the species that's left after these entries, shortest first.
 pub spec fn cooler(entries: [Entry], species: Str) -> [Length] {
+  claim is_shortest_first(result)
+
   last = entries.last() else return []
-  before = cooler(entries[..entries.size - 1], species)
-  if not is_about(last, species) { return before }
-  match last {
-    :caught(fish) if fish.fate is :kept => (before + [fish.length]).sorted()
+  cooler_after(cooler(entries[..entries.size - 1], species), last, species)
+}
+
+pub spec fn is_shortest_first(lengths: [Length]) -> Bool {
+  every j in 0..lengths.size {
+    every i in 0..j { lengths[i] <= lengths[j] }
+  }
+}
+
+pub spec fn cooler_after(before: [Length], entry: Entry, species: Str) -> [Length] {
+  if not is_about(entry, species) { return before }
+  match entry {
+    :caught(fish) if fish.fate is :kept => {
+      at = before.find_where(length => length > fish.length) else before.size
+      before[..at] + [fish.length] + before[at..]
+    }
     :removed(removal) => before[min(removal.count, before.size)..]
     :removed_one(fish) if before.find(fish.length) is some(at) => before.without(at)
     else => before
@@ -180,4 +194,154 @@ proof fn today_counts_the_stretch(entries: [Entry], rule: Rule, start: Int, end:
   claim entries[start..end].sum(entry => kept(entry, rule)) <= kept_today(entries[..end], rule)
 
   if start < end { today_counts_the_stretch(entries, rule, start, end - 1) }
+}
+
+// One fish can avoid all the limits that can be avoided, so the room under the others is real.
+pub proof fn shortest_fish_avoids_the_rest(
+  rules: [Rule],
+  rule: Rule,
+  species: Str,
+  length: Length,
+) {
+  require length > 0 and not is_protected(species, length, rules)
+  require every shorter: Length {
+    if 0 < shorter < length { is_protected(species, shorter, rules) }
+  }
+
+  claim counts(rule, species, length) == is_unavoidable(rule, species, rules)
+}
+
+// A kept fish goes in, a named one comes out, a count takes that many of the shortest, and no other
+// fish appears, vanishes or changes its length.
+pub proof fn no_fish_goes_astray(earlier: [Entry], entry: Entry, species: Str, length: Length) {
+  spec before = cooler(earlier, species)
+  spec after = cooler(earlier + [entry], species)
+  spec gained = after.count(each => each == length) - before.count(each => each == length)
+  claim match entry {
+    :caught(fish) if fish.species == species and fish.fate is :kept => gained
+      == if fish.length == length { 1 } else { 0 }
+    :removed_one(fish) if fish.species == species and before.has(fish.length) => gained
+      == if fish.length == length { -1 } else { 0 }
+    :removed(removal) if removal.species == species => if removal.count <= before.size {
+      after == before[removal.count..] and every gone in before[..removal.count] {
+        every left in after { gone <= left }
+      }
+    }
+    else => after == before
+  }
+}
+
+// The fish of these species that are in the cooler, and count toward the rule.
+pub spec fn found_in_cooler(entries: [Entry], rule: Rule, names: [Text]) -> Int {
+  last = names.last() else return 0
+  found_in_cooler(entries, rule, names[..names.size - 1]) + found_of(entries, rule, last)
+}
+
+spec fn found_of(entries: [Entry], rule: Rule, species: Str) -> Int {
+  cooler(entries, species).count(length => counts(rule, species, length))
+}
+
+// A warden who counts the cooler, a species at a time, finds what the ledger says is in possession.
+pub proof fn possession_is_in_the_cooler(
+  entries: [Entry],
+  rules: [Rule],
+  rule: Rule,
+  names: [Text],
+) {
+  require is_lawful(entries, rules)
+  require every j in 0..names.size {
+    every i in 0..j { names[i] != names[j] }
+  }
+
+  require every named in rules {
+    if named.scope is :species(_) { names.has(named.name) }
+  }
+
+  claim in_possession(entries, rule) == found_in_cooler(entries, rule, names)
+
+  if entries.last() is some(last) {
+    earlier = entries[..entries.size - 1]
+    was_lawful(entries, rules, entries.size - 1)
+    possession_is_in_the_cooler(earlier, rules, rule, names)
+    only_held_fish_leave(entries, rules)
+    found_follows_the_entry(entries, rule, names)
+    prove last is :next_day or any name in names { is_about(last, name) }
+  } else {
+    nothing_is_found_at_first(entries, rule, names)
+  }
+}
+
+proof fn nothing_is_found_at_first(entries: [Entry], rule: Rule, names: [Text]) {
+  require entries.size == 0
+  claim found_in_cooler(entries, rule, names) == 0
+}
+
+// Whether the cooler has all the fish that the entry takes out of it.
+pub spec fn can_supply(earlier: [Entry], entry: Entry) -> Bool {
+  match entry {
+    :removed(removal) => removal.count <= cooler(earlier, removal.species).size
+    :removed_one(fish) => cooler(earlier, fish.species).has(fish.length)
+    else => true
+  }
+}
+
+pub proof fn species_count_is_the_coolers(entries: [Entry], rule: Rule) {
+  require is_obeyed(entries, rule), rule.scope is :species(_)
+  claim in_possession(entries, rule) == cooler(entries, rule.name).size
+
+  if entries.size > 0 {
+    species_count_is_the_coolers(entries[..entries.size - 1], rule)
+  }
+}
+
+pub proof fn only_held_fish_leave(entries: [Entry], rules: [Rule]) {
+  require is_lawful(entries, rules), entries.size > 0
+
+  spec earlier = entries[..entries.size - 1]
+  spec last = entries[entries.size - 1]
+  claim can_supply(earlier, last)
+
+  prove every rule in rules {
+    if names_species(rule, last) { can_supply(earlier, last) }
+  } by {
+    if names_species(rule, last) { species_count_is_the_coolers(earlier, rule) }
+  }
+}
+
+proof fn found_of_follows_the_entry(entries: [Entry], rule: Rule, species: Str) {
+  require entries.size > 0
+
+  spec earlier = entries[..entries.size - 1]
+  spec last = entries[entries.size - 1]
+
+  require can_supply(earlier, last)
+
+  claim found_of(entries, rule, species)
+    == found_of(earlier, rule, species)
+      + if is_about(last, species) { kept(last, rule) - removed(earlier, last, rule) } else { 0 }
+}
+
+proof fn found_follows_the_entry(entries: [Entry], rule: Rule, names: [Text]) {
+  require entries.size > 0
+
+  spec earlier = entries[..entries.size - 1]
+  spec last = entries[entries.size - 1]
+
+  require can_supply(earlier, last)
+  require every j in 0..names.size {
+    every i in 0..j { names[i] != names[j] }
+  }
+
+  claim found_in_cooler(entries, rule, names)
+    == found_in_cooler(earlier, rule, names)
+      + if any name in names { is_about(last, name) } {
+        kept(last, rule) - removed(earlier, last, rule)
+      } else {
+        0
+      }
+
+  if names.last() is some(name) {
+    found_follows_the_entry(entries, rule, names[..names.size - 1])
+    found_of_follows_the_entry(entries, rule, name)
+  }
 }

@@ -73,6 +73,7 @@ pub type Ledger {
   // The running counts are what the entries add up to.
   claim every tally in @tallies { tally.adds_up(@entries) }
   claim every tally in @tallies { law.is_obeyed(@entries, tally.rule) }
+  claim @cooler.is_left_by(@entries)
   // No misspelt species gets in, whether by a new entry, a correction or a saved trip.
   claim every entry in @entries { law.is_named(entry, @tallies.map(tally => tally.rule)) }
 
@@ -124,6 +125,8 @@ pub fn Ledger.record(edit self, entry: Entry) {
   spec rules = @rules()
   prove law.is_named(entry, rules)
   prove every earlier in @entries { law.is_named(earlier, rules) }
+  prove law.is_lawful(@entries + [entry], rules)
+  prove law.can_supply(@entries, entry) by { law.only_held_fish_leave(@entries + [entry], rules) }
   for edit tally in @tallies { tally.count(entry, @cooler) }
   @cooler.apply(entry)
   @entries.push(entry)
@@ -169,7 +172,14 @@ pub fn Ledger.correct(edit self, index: Int, entry: Entry?) {
 
 // Whatever has been accepted, the trip opens again under the same rules, with the same counts.
 pub proof fn always_reopens(ledger: Ledger) {
-  claim Ledger.replay(ledger.rules(), ledger.entries) == ledger
+  claim Ledger.replay(ledger.rules(), ledger.entries).is_same_as(ledger)
+}
+
+// This is `==`, except that it doesn't look at how the cooler stores its fish.
+pub spec fn Ledger.is_same_as(self, other: Ledger) -> Bool {
+  @entries == other.entries
+    and @tallies == other.tallies
+    and every species: Text { @cooler.lengths(species) == other.cooler.lengths(species) }
 }
 
 // The latest entry can always be deleted, so a slip never leaves the angler stuck.
@@ -214,7 +224,19 @@ pub fn Ledger.room_for(self, species: Str) -> Int? {
   }
 
   var room: Int? = none
-  for tally in @tallies {
+  for at, tally in @tallies {
+    invariant every earlier in @tallies[..at] {
+      if law.is_unavoidable(earlier.rule, species, @rules()) and earlier.room() is some(left) {
+        room is some(least) and least <= left
+      }
+    }
+
+    invariant if room is some(least) {
+      any earlier in @tallies[..at] {
+        law.is_unavoidable(earlier.rule, species, @rules()) and earlier.room() == least
+      }
+    }
+
     if @is_unavoidable(tally.rule, species) { room = tighter(room, tally.room()) }
   }
 
@@ -231,10 +253,16 @@ spec fn Ledger.has_room(self, species: Str, more: Int) -> Bool {
 
 // Whether every fish of the species that the slots let the angler keep counts toward the rule.
 fn Ledger.is_unavoidable(self, rule: Rule, species: Str) -> Bool {
+  claim result == law.is_unavoidable(rule, species, @rules())
+
   if not rule.covers(species) { return false }
   :size(_, over) = rule.scope else return true
   var protected: Length = 0  // as is every length below it
   while protected < over {
+    invariant protected >= 0 and every length: Length {
+      if 0 < length <= protected { law.is_protected(species, length, @rules()) }
+    }
+
     slot = @slot_at(species, protected + Length.units(1)) else return false
     protected = slot.longest
   }
@@ -243,6 +271,13 @@ fn Ledger.is_unavoidable(self, rule: Rule, species: Str) -> Bool {
 }
 
 fn Ledger.slot_at(self, species: Str, length: Length) -> Slot? {
+  claim (result is not none) == law.is_protected(species, length, @rules())
+  claim if result is some(slot) {
+    length <= slot.longest and every other: Length {
+      if length <= other <= slot.longest { law.is_protected(species, other, @rules()) }
+    }
+  }
+
   for tally in @tallies {
     if tally.rule.is_species(species) and tally.rule.slot_at(length) is some(slot) { return slot }
   }

@@ -83,4 +83,6 @@ fn respelled(entry: Entry, rules: [Rule]) -> Entry {
 }
 
 // What's saved opens again under the same rules, with every entry and the same counts.
-pub proof fn reads_back(ledger: Ledger) { claim decode(encode(ledger), ledger.rules()) == ledger }
+pub proof fn reads_back(ledger: Ledger) {
+  claim decode(encode(ledger), ledger.rules()).is_same_as(ledger)
+}
