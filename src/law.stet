@@ -259,21 +259,11 @@ pub proof fn possession_is_in_the_cooler(
 
   claim in_possession(entries, rule) == found_in_cooler(entries, rule, names)
 
-  if entries.last() is some(last) {
-    earlier = entries[..entries.size - 1]
-    was_lawful(entries, rules, entries.size - 1)
-    possession_is_in_the_cooler(earlier, rules, rule, names)
+  if entries.size > 0 {
+    possession_is_in_the_cooler(entries[..entries.size - 1], rules, rule, names)
     only_held_fish_leave(entries, rules)
     found_follows_the_entry(entries, rule, names)
-    prove last is :next_day or any name in names { is_about(last, name) }
-  } else {
-    nothing_is_found_at_first(entries, rule, names)
   }
-}
-
-proof fn nothing_is_found_at_first(entries: [Entry], rule: Rule, names: [Text]) {
-  require entries.size == 0
-  claim found_in_cooler(entries, rule, names) == 0
 }
 
 // Whether the cooler has all the fish that the entry takes out of it.

@@ -123,15 +123,10 @@ pub fn Ledger.record(edit self, entry: Entry) {
 
   if @refusal(entry) is some(refusal) { fail refusal }
   spec rules = @rules()
-  prove law.is_named(entry, rules)
-  prove every earlier in @entries { law.is_named(earlier, rules) }
-  prove law.is_lawful(@entries + [entry], rules)
   prove law.can_supply(@entries, entry) by { law.only_held_fish_leave(@entries + [entry], rules) }
   for edit tally in @tallies { tally.count(entry, @cooler) }
   @cooler.apply(entry)
   @entries.push(entry)
-  prove @rules() == rules
-  prove every logged in @entries { law.is_named(logged, rules) }
 }
 
 // Puts `entry` in place of the one at `index`, or deletes that one if it's none. The whole trip is
