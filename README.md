@@ -1,7 +1,8 @@
 # Catch limit ledger
 
-Logs a fishing trip's catches, a line at a time, against daily, possession and aggregate limits and
-protected slots. It answers each entry with what remains, and refuses one that would break a rule.
+Logs a fishing trip's catches, a line at a time, against daily, possession, aggregate and size limits
+and protected slots. It answers each entry with what remains, and refuses one that would break a
+rule.
 
 ## Running it
 Build it with `stet release -o out/catch-ledger`. Then name the season's rules, and a file for the
@@ -61,36 +62,42 @@ toward each one that it exceeds, and toward all of its other limits, and slots s
 ## What's proved
 These hold for any rules and entries, once they've been read from text, and for a trip that has been
 corrected or reopened too.
-- At no point in the trip is a species or a group over its daily or possession limit.
+- At no point in the trip is a species, a group or a size over its daily or possession limit.
 - No fish inside a protected slot is in the ledger as kept.
 - Possession is the fish kept, less those eaten or given away, and is never below zero.
+- The cooler holds exactly the fish that were kept, less those eaten or given away. A count takes
+  the shortest of its species, and a named length takes a fish that's there.
+- Every possession count is the number of fish in the cooler that count toward that limit.
 - The ledger has only species that the rules name.
 - A refused entry or correction leaves the ledger unchanged, and an accepted one changes just that
   entry.
 - A new entry, a correction or a saved trip's list of entries is accepted exactly when the trip
   would keep all of the above. The latest entry can always be deleted.
 - The rule that's picked for a refusal is one that the entry would really break, with its true
-  limit, slot or count. For a correction or a saved trip, the entry that's blamed is the first to
-  break a rule, under its present number.
-- The number worked out for "may keep" is the most that the limits allow.
-- The text that's made to save a ledger reads back, under the same rules, as the same ledger.
+  limit, slot, length or count. For a correction or a saved trip, the entry that's blamed is the
+  first to break a rule, under its present number.
+- The number worked out for "may keep" is the most that the limits allow, for the shortest
+  fish that no slot protects.
+- The text that's made to save a ledger reads back, under the same rules, as the same entries,
+  counts and cooler.
 
 The compiler also checks that the program writes files only through the function that saves the trip.
 That doesn't cover what your pager does.
 
 The proofs start after the text is read, and stop before an answer is worded or a file is touched.
 They're about calls that finish, so they don't rule out a crash. The claims are in src/ledger.stet,
-src/trip_file.stet and src/main.stet, and src/law.stet defines their terms.
+src/cooler.stet, src/trip_file.stet and src/main.stet, and in src/law.stet, which defines their terms.
 
 ## What's checked at run time
 A saved trip is checked against the rules whenever it's read, which is for every line that uses it.
 
 ## What's only tested
 - **Reading the rules.** Drawn seasons, in various layouts, have to be read as written, and refused
-  if a bad term is put anywhere in them.
-- **Reading your lines, acting on them and wording the answers,** including the day's number and
-  what's left of each limit. A slow model (src/model.tests) gives the answer to every line of drawn
-  trips, in drawn seasons with overlapping groups, several slots and omitted limits.
+  if a bad term is put anywhere in them. Size lines have examples, and the model's drawn seasons.
+- **Reading your lines, acting on them and wording the answers,** including the day's number, what's
+  left of each limit, the cooler's list, and that the first of several broken rules is named. A slow
+  model (src/model.tests) gives the answer to every line of drawn trips, in drawn seasons with
+  overlapping groups, size limits, several slots and omitted limits.
 - **Saving.** The tests cut the power during a save and just after an answer, spoil or remove the
   file during a session, and run several sessions on one trip at once.
 - **Matching names,** in the rules, your lines and a saved trip, despite capitals, odd spaces and

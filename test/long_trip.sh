@@ -21,3 +21,21 @@ code=0
 
 echo 'fix 1 walleye 16 kept' | "$PROGRAM" rules trip > out
 grep -q '^Day 201' out
+
+# A cooler far fuller than any real one: 10,000 fish, each of its own length, under 100 size limits.
+{
+  echo 'species carp: no limit'
+  for n in $(seq 100); do echo "size carp over ${n}00: possession $((10000 - n * 100))"; done
+} > rules
+
+fish=$(seq 10000 -1 1 | sed 's/.*/{"caught":{"species":"carp","length":&,"fate":"kept"}}/')
+echo "{\"entries\":[$(echo "$fish" | paste -sd , -)]}" > trip
+
+code=0
+printf '%s\n' 'ate 100 carp' 'carp 9950 kept' 'gave carp 10000' 'carp 9950 kept' cooler |
+  "$PROGRAM" rules trip > out || code=$?
+[ "$code" = 1 ]
+[ "$(grep -c '^Logged' out)" = 3 ]
+grep -q '^Refused: the possession limit for carp over 100 is 9900' out
+{ seq 101 9950; seq 9950 9999; } | paste -sd , - | sed 's/,/, /g; s/^/  carp: /' > expected
+tail -n 1 out | cmp expected -
