@@ -1,8 +1,8 @@
 # Catch limit ledger
 
-Logs a fishing trip's catches, a line at a time, against daily, possession, aggregate and size limits
-and protected slots. It answers each entry with what remains, and refuses one that would break a
-rule.
+Logs a fishing trip's catches, a line at a time, against daily, possession, aggregate and size
+limits and protected slots. It answers each entry with what remains, and refuses one that would
+break a rule.
 
 ## Running it
 Build it with `stet release -o out/catch-ledger`. Then name the season's rules, and a file for the
@@ -86,7 +86,8 @@ That doesn't cover what your pager does.
 
 The proofs start after the text is read, and stop before an answer is worded or a file is touched.
 They're about calls that finish, so they don't rule out a crash. The claims are in src/ledger.stet,
-src/cooler.stet, src/trip_file.stet and src/main.stet, and in src/law.stet, which defines their terms.
+src/cooler.stet, src/trip_file.stet and src/main.stet, and in src/law.stet, which defines their
+terms.
 
 ## What's checked at run time
 A saved trip is checked against the rules whenever it's read, which is for every line that uses it.
