@@ -1,7 +1,10 @@
 # Notes
 
 ## Open questions about the spec
-None.
+- Should an insertion go in if it was lawful at its own point, but makes a later entry break a rule?
+  A forgotten fish can push a later one over a limit, and a forgotten supper can take a fish that's
+  eaten later. The ticket for `insert` checks only the new entry, but rules 1, 4, 6 and 7 outrank
+  it. So the insertion is refused, and the answer names the later entry, to be corrected first.
 
 ## What must always hold
 1. I'm never over a daily or possession limit, for a species, a group or a size, after any line.
@@ -12,21 +15,27 @@ None.
 6. A line that was accepted is still in my ledger tomorrow.
 7. The cooler holds exactly the fish that I kept, less those eaten or given away, and every
    possession count agrees with it.
+8. An insertion adds just that one entry. All the others are still there, unchanged and in the same
+   order.
+9. Deleting the entry that I've just inserted leaves the trip as it was.
 
 ## Other rules
 - A fish at the very end of a slot is inside it: a slot of 20-24 protects fish of 20 and of 24.
   Where the ends are legal, write 20.001-23.999.
 - A day ends when the angler says so. The clock isn't used, so a catch can be typed in after
-  midnight. An entry can't be inserted, so to add a forgotten `next day`, the later entries have to
-  be deleted and typed again.
+  midnight. A forgotten `next day` can be inserted, and splits the day there.
+- An inserted entry counts, and is checked, as if it had been typed at that point of the trip. It
+  goes before an entry that's in the ledger, so nothing can be inserted after the last.
+- A refused insertion names the first entry that would break a rule: the new one by the number that
+  was typed, or a later one by the number that it has now.
 - One set of rules covers the whole trip. If the rules are edited so that an earlier entry breaks
   them, the trip can't be opened until that entry is corrected under the old rules. A session that's
   already open keeps the rules that it started with, so it can still accept a fish that the edited
   rules forbid.
 - Any name that has no file is a new trip, so a mistyped name shows day 1 and an empty cooler, with
   no warning.
-- A deletion renumbers the later entries. If another session has just deleted one, `fix 3` or
-  `delete 3` hits what's now #3, and says what that was.
+- A deletion or an insertion renumbers the later entries. If another session has just made one,
+  `fix 3` or `delete 3` hits what's now #3, and says what that was. `insert 3` goes before it.
 - A size line is a mistake if its name isn't a species or a group on an earlier line, if its length
   couldn't be a catch's (as 0 can't), if it has a slot, or if an earlier one has its name and
   length. A species or a group that happens to be called `walleye over 28` doesn't clash with it.
@@ -48,10 +57,13 @@ None.
   paired with i and I, so they have to be typed as the rules have them.
 - The rules can't name a species that begins with the word `fix`, or ends with `kept` or `released`,
   since a line about it would be misread.
+- A species may begin with the word `insert`, and a line that's a catch of it is never an insertion.
+  If one is called `insert 3 pike`, then `insert #3 pike 20 kept` inserts a pike.
 - A name in the trip's file is read as if it were typed, so its capitals and spaces don't matter.
 - A trip file that's damaged, or that breaks the rules, is left alone.
 - If the trip's file is moved or deleted during a session, the session stops at the next line that
   needs it, and doesn't start a new trip.
-- A correction is refused if the trip would then break a rule at any point, even on an earlier day.
+- A correction or an insertion is refused if the trip would then break a rule at any point, even on
+  an earlier day.
 - Several sessions may share a trip. Each line applies to the trip as it's saved at that moment.
 - If the pager fails, the ledger is printed without it, and the session goes on.
