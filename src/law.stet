@@ -158,6 +158,13 @@ pub spec fn corrected(entries: [Entry], index: Int, entry: Entry?) -> [Entry] {
   entries[..index] + (if entry is some(new) { [new] } else { [] }) + entries[index + 1..]
 }
 
+// The trip with `entry` just before the one at `index`.
+pub spec fn inserted(entries: [Entry], index: Int, entry: Entry) -> [Entry] {
+  require 0 <= index < entries.size
+
+  entries[..index] + [entry] + entries[index..]
+}
+
 // A trip that's lawful has been lawful all along.
 pub proof fn was_lawful(entries: [Entry], rules: [Rule], end: Int) {
   require 0 <= end <= entries.size

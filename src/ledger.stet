@@ -165,6 +165,38 @@ pub fn Ledger.correct(edit self, index: Int, entry: Entry?) {
   }
 }
 
+// Puts `entry` just before the one at `index`. The whole trip is checked again, since the new entry
+// may take the room or the fish that a later one relied on. Fails with a Conflict, which has the
+// number that its entry has now, or that the new one would have had.
+pub fn Ledger.insert(edit self, index: Int, entry: Entry) {
+  require 0 <= index < @entries.size
+  spec wanted = law.inserted(old @entries, index, entry)
+  claim if fails { identical(self, old self) } else { @entries == wanted }
+
+  // No lawful insertion is refused.
+  claim succeeds == law.is_lawful(wanted, (old self).rules())
+  claim @rules() == (old self).rules()
+
+  // The new entry is blamed if it would have been refused then. Otherwise a later one is, under the
+  // number that the angler sees, since nothing has moved down.
+  claim if fails Conflict(found) {
+    if law.is_lawful(@entries[..index] + [entry], @rules()) {
+      found.number > index
+        and found.is_at(found.number, wanted, @rules())
+        and found.entry == @entries[found.number - 1]
+    } else {
+      found.number == index + 1 and found.is_at(index, wanted, @rules())
+    }
+  }
+
+  var entries = copy @entries
+  entries.insert(index, entry)
+  self = Ledger.replay(@rules(), entries) catch conflict {
+    has_moved_down = conflict.number > index + 1
+    fail Conflict { ..conflict, number: conflict.number - if has_moved_down { 1 } else { 0 } }
+  }
+}
+
 // Whatever has been accepted, the trip opens again under the same rules, with the same counts.
 pub proof fn always_reopens(ledger: Ledger) {
   claim Ledger.replay(ledger.rules(), ledger.entries).is_same_as(ledger)

@@ -149,6 +149,56 @@ test "only a big fish that leaves the cooler makes room for another" {
   expect ledger.tallies[3].held == 2
 }
 
+test "an insertion is checked as of its own point in the trip" {
+  today: List<Entry> = [:next_day, keep("walleye"), keep("walleye")]
+  var ledger = ledger_with([keep("sauger")] + today)
+  conflict = Conflict { number: 2, entry: eat(1, "walleye"), refusal: :too_few_held("walleye", 0) }
+  expect ledger.insert(1, conflict.entry) fails conflict
+
+  ledger.insert(1, keep("walleye"))
+  expect ledger.entries == [keep("sauger"), keep("walleye")] + today
+}
+
+test "an insertion can't take the room or the fish that a later entry relies on" {
+  trip: List<Entry> = [
+    keep("walleye", 14),
+    :next_day,
+    keep("walleye", 15),
+    keep("walleye", 16),
+    eat_one("walleye", 14),
+    eat(2, "walleye"),
+  ]
+  (index, entry, number, refusal) = each<(Int, Entry, Int, Refusal)>(
+    (3, keep("walleye"), 4, :daily_limit("walleye", 2)),
+    (0, keep("walleye"), 4, :possession_limit("walleye", 3)),
+    (1, eat(1, "walleye"), 5, :no_such_fish("walleye", 14)),
+    (4, eat_one("walleye", 16), 6, :too_few_held("walleye", 1)),
+  )
+  var ledger = ledger_with(trip)
+  conflict = Conflict { number, entry: trip[number - 1], refusal }
+  expect ledger.insert(index, entry) fails conflict
+  expect ledger.entries == trip
+}
+
+test "a small fish can't be inserted if a count would take it in place of a big one" {
+  var ledger = sized_ledger_with([
+    keep("walleye", 29),
+    :next_day,
+    keep("walleye", 30),
+    eat(1, "walleye"),
+    :next_day,
+    keep("walleye", 31),
+  ])
+  expect ledger.insert(1, keep("walleye", 17)) fails Conflict {
+    number: 6,
+    refusal: :possession_limit("big", 2),
+    ..,
+  }
+
+  ledger.insert(4, keep("walleye", 17))
+  expect ledger.cooler.lengths("walleye") == [17, 30, 31]
+}
+
 type Tiny = Int where 0 <= it <= 6
 
 // The lengths are so small that every one of them can be tried.
