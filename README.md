@@ -29,6 +29,7 @@ limit is left out of it unless slots protect every length up to and including th
 | `ate walleye 29`, `gave walleye 29` | take out one fish of exactly that length |
 | `next day` | start a new day's bag, with the cooler carried over |
 | `fix 1 sauger 14 kept` | put another entry in place of #1. `fix 1` alone brings it back to edit |
+| `insert 3 walleye 17 kept` | put a forgotten entry just before #3. Later entries move down |
 | `delete 2` | take #2 out of the ledger. Later entries move up |
 | `status` | see what remains under every rule |
 | `cooler` | see the length of every fish that you hold |
@@ -38,6 +39,10 @@ limit is left out of it unless slots protect every length up to and including th
 A count doesn't say which fish went, so it takes the shortest of that species that are in the cooler
 at that point of the trip. If it was another one, `fix` can name the fish instead, as in
 `fix 3 ate walleye 29`.
+
+Any entry can be inserted, even `next day`. It counts, and is checked, as if you'd typed it at that
+point, so a full bag today doesn't stop you from adding yesterday's fish. It's also refused if a
+later entry would then break a rule. The answer names that entry, so that you can correct it first.
 
 The Up key recalls earlier lines. A recalled catch is logged as a new fish, so use `fix` to change
 one that was accepted. Lines can also be piped in, and then the exit code is 1 if any was refused.

@@ -1,10 +1,14 @@
 // Reads a line that the angler has typed.
 import ./entry { Disposal, Entry, Fate, Fish, FishCount, Removal, SingleRemoval }
-import ./rules { Length }
+import ./rules { Length, Rule }
 import ./words { parse_length, parse_name }
 
 // Entries are numbered from 1.
-pub type Change = record(Entry) | fix(number: Int, Entry) | delete(number: Int)
+pub type Change =
+  | record(Entry)
+  | fix(number: Int, Entry)
+  | insert(number: Int, Entry)
+  | delete(number: Int)
 
 pub type Command = change(Change) | recall(number: Int) | status | cooler | ledger | help | quit
 
@@ -26,6 +30,7 @@ pub const help = """
   next day               start a new day's bag
   fix 3 sauger 14 kept   put another entry in place of #3
   fix 3                  bring #3 back, to edit it
+  insert 3 next day      put a forgotten entry, of any kind, just before #3
   delete 3               take #3 out of the ledger
   status                 show what remains under every rule
   cooler                 show the length of every fish that you hold
@@ -34,8 +39,8 @@ pub const help = """
 
   """
 
-// Fails with a Misread.
-pub fn parse(line: Str) -> Command {
+// Fails with a Misread. The rules matter only if they name a species that begins with `insert`.
+pub fn parse(line: Str, rules: [Rule] = []) -> Command {
   text = parse_name(line)
   match text.words().list() {
     ["status"] => :status
@@ -44,16 +49,24 @@ pub fn parse(line: Str) -> Command {
     ["help"] => :help
     ["quit"] => :quit
     ["fix", number] => :recall(parse_number(number))
-    words => :change(parse_change(words))
+    words => :change(parse_change(words, rules))
   }
 }
 
-fn parse_change(words: [Str]) -> Change {
+fn parse_change(words: [Str], rules: [Rule]) -> Change {
   match words {
     ["fix", number, _, ..] => :fix(parse_number(number), parse_entry(words[2..]))
+    ["insert", number, _, ..] if not is_catch_of_named_species(words, rules) =>
+      :insert(parse_number(number), parse_entry(words[2..]))
     ["delete", number] => :delete(parse_number(number))
     else => :record(parse_entry(words))
   }
+}
+
+fn is_catch_of_named_species(words: [Str], rules: [Rule]) -> Bool {
+  if words.size < 3 or Fate.from_name(words[words.size - 1]) is none { return false }
+  species = words[..words.size - 2].join(" ")
+  rules.any(rule => rule.is_species(species))
 }
 
 fn parse_number(word: Str) -> Int { word.trim_prefix("#").to_int() else fail Misread.bad_number }

@@ -23,7 +23,10 @@ expect parse("Next day") == :change(:record(:next_day))
 expect parse("fix 3 next day") == :change(:fix(3, :next_day))
 expect parse("fix 3") == :recall(3)
 expect parse("delete #3") == :change(:delete(3))
+expect parse("Insert #3 next day") == :change(:insert(3, :next_day))
 
+expect parse(each("insert", "insert 3", "insert 3 status", "insert 3 delete 2")) fails :unknown
+expect parse("insert pike 20 kept") fails :bad_number
 expect parse(each("delete last", "fix pike 20 kept")) fails :bad_number
 expect parse(each("walleye 17", "17 kept", "walleye 17 keep", "next", "status now")) fails :unknown
 
@@ -57,11 +60,12 @@ test "an entry reads back from its line" (
 }
 
 test "any text is read or refused, and never panics" (text: Text) {
-  _ = parse(each("", "ate ", "pike 1 ") + text) catch _ {}
+  _ = parse(each("", "ate ", "pike 1 ", "insert ", "insert 1 ") + text) catch _ {}
 }
 
 const name_words: List<Text> = [
-  "pike", "2", "fix", "delete", "next", "day", "ate", "gave", "kept", "released", "status",
+  "pike", "2", "fix", "insert", "delete", "next", "day", "ate", "gave", "kept", "released",
+  "status",
 ]
 
 test "any species that the rules accept can be typed" {
@@ -81,8 +85,9 @@ test "any species that the rules accept can be typed" {
   }
 
   for entry in entries {
-    expect parse(entry.line()) == :change(:record(entry))
-    expect parse("fix 1 {entry.line()}") == :change(:fix(1, entry))
+    expect parse(entry.line(), rules) == :change(:record(entry))
+    expect parse("fix 1 {entry.line()}", rules) == :change(:fix(1, entry))
+    expect parse("insert 2 {entry.line()}", rules) == :change(:insert(2, entry))
   }
 }
 

@@ -97,6 +97,7 @@ test "a line that makes no sense is refused, and quit ends the session" with sce
     expect run_command("rules trip", input: [0xff]).stdout
       == "Refused: that line isn't UTF-8 text.\n"
     expect answers("help")[0].starts_with("walleye 17.5 kept")
+    expect answers("help").any(line => line.starts_with("insert 3 "))
   })
 }
 
@@ -645,6 +646,53 @@ test "a repeated size line stops the program" with scenarios {
     write_file("rules", rules)
     expect run_command("rules trip", input: "status")
       == fatal("line 4 of the rules: 'walleye over 28' already has a rule")
+  })
+}
+
+test "an insertion that would make a later entry break a rule is refused, and names that entry"
+    with scenarios {
+  session = """
+    > insert 1 walleye 14 kept
+    Refused: #2, walleye 16 kept, would break a rule: the daily limit for walleye is 2.
+      walleye  today 2 of 2, 0 left  possession 2 of 3, 1 left  may keep 0
+      both     today 3 of 3, 0 left  possession 2 of 5, 3 left
+    > insert 4 gave sauger 12
+    Refused: #4, ate 1 sauger, would break a rule: you have 0 sauger in possession.
+      sauger  today 1 of 3, 2 left  possession 0 of 6, 6 left  may keep 0
+      both    today 3 of 3, 0 left  possession 2 of 5, 3 left
+    > insert 1 sauger 13 kept
+    Refused: #3, sauger 12 kept, would break a rule: the daily limit for both is 3.
+      sauger  today 1 of 3, 2 left  possession 0 of 6, 6 left  may keep 0
+      both    today 3 of 3, 0 left  possession 2 of 5, 3 left
+    """
+  with_tool(() => {
+    _ = answers("walleye 15 kept\nwalleye 16 kept\nsauger 12 kept\nate 1 sauger")
+    before = read_file("trip")
+    expect_session(session)
+    expect read_file("trip") == before
+  })
+}
+
+test "a species whose name begins with insert can still be caught" with scenarios {
+  input = """
+    insert 20 kept
+    insert 1 pike 21 kept
+    insert 1 pike 0 kept
+    insert #1 pike 22 kept
+    insert 1 insert 23 kept
+    """
+  with_tool(() => {
+    names = ["pike", "insert", "insert 1 pike"]
+    write_file("rules", names.map(name => "species {name}: no limit").join("\n"))
+    expect without_rows(input) == [
+      "Logged #1: insert 20 kept",
+      "Logged #2: insert 1 pike 21 kept",
+      "Refused: a length is a number above 0, with at most three decimals, such as 17.5.",
+      "Inserted #1: pike 22 kept (later entries move down)",
+      "Day 1",
+      "Inserted #1: insert 23 kept (later entries move down)",
+      "Day 1",
+    ]
   })
 }
 

@@ -4,7 +4,7 @@ import unicode
 import user
 import ./command { Change, Command, Misread }
 import ./entry { Entry }
-import ./ledger { Ledger }
+import ./ledger { Conflict, Ledger }
 import ./report
 import ./trip_file { TripFile }
 import ./words { split_lines }
@@ -36,7 +36,7 @@ pub fn Session.answer(edit self, input: [u8]) {
 fn Session.answer_line(edit self, line: Str) {
   if unicode.trim(line).is_empty() { return }
   @recalled = none  // This line may change or renumber the entry that was brought back.
-  typed = command.parse(line) catch misread { return @refuse(misread.hint) }
+  typed = command.parse(line, @trip.rules) catch misread { return @refuse(misread.hint) }
   @carry_out(typed) catch Refused(refused) { @refuse(refused.reason, refused.remaining) }
 }
 
@@ -74,6 +74,10 @@ fn apply(edit ledger: Ledger, change: Change) -> Text {
       was = correct(edit ledger, number, entry)
       "Fixed #{number}: {entry.line()} (it was {was.line()})\n{report.status(ledger)}"
     }
+    :insert(number, entry) => {
+      insert(edit ledger, number, entry)
+      "Inserted #{number}: {entry.line()} (later entries move down)\n{report.status(ledger)}"
+    }
     :delete(number) => {
       was = correct(edit ledger, number, none)
       note = if number <= ledger.entries.size { " (later entries move up)" } else { "" }
@@ -96,14 +100,20 @@ fn record(edit ledger: Ledger, entry: Entry) -> Text {
 // Returns the entry that was there.
 fn correct(edit ledger: Ledger, number: Int, entry: Entry?) -> Entry {
   was = numbered(ledger, number)
-  ledger.correct(number - 1, entry) catch conflict {
-    fail Refused {
-      reason: report.conflict(conflict),
-      remaining: report.remaining(ledger, conflict.entry.species()),
-    }
-  }
-
+  ledger.correct(number - 1, entry) catch conflict { fail refused_for(conflict, ledger) }
   was
+}
+
+fn insert(edit ledger: Ledger, number: Int, entry: Entry) {
+  _ = numbered(ledger, number)  // There has to be an entry for it to go before.
+  ledger.insert(number - 1, entry) catch conflict { fail refused_for(conflict, ledger) }
+}
+
+fn refused_for(conflict: Conflict, ledger: Ledger) -> Refused {
+  Refused {
+    reason: report.conflict(conflict),
+    remaining: report.remaining(ledger, conflict.entry.species()),
+  }
 }
 
 fn numbered(ledger: Ledger, number: Int) -> Entry {

@@ -8,7 +8,7 @@ import ./ledger { Conflict, Ledger }
 import ./rules { Rule }
 import ./words { parse_name }
 
-pub type TripFile { path: Path, rules: List<Rule>, has_existed: Bool = false }
+pub type TripFile { path: Path, pub readonly rules: List<Rule>, has_existed: Bool = false }
 
 pub fn TripFile.new(take path: Path, take rules: List<Rule>) -> TripFile {
   TripFile { path, rules }
