@@ -218,6 +218,19 @@ test "two sessions can't both keep the last fish" with scenarios {
   })
 }
 
+test "two sessions can't both insert the last fish, or insert it and keep it" with scenarios {
+  other = each("insert 1 walleye 15 kept", "walleye 15 kept", "insert 1 next day", "delete 1")
+  with_tool(() => {
+    write_file("trip", one_walleye)
+    check_concurrent(
+      "rules trip",
+      "rules trip",
+      first_input: "insert 1 walleye 16 kept",
+      second_input: other,
+    )
+  })
+}
+
 test "earlier entries can be fixed and deleted, within the rules" with scenarios {
   input = """
     walleye 15 kept
@@ -990,6 +1003,20 @@ test "an insertion that would make a later entry break a rule is refused, and na
   })
 }
 
+test "deleting an entry that has just been inserted leaves the trip's file as it was"
+    with scenarios {
+  number = each(3..=4)
+  entry =
+    each("walleye 14 kept", "walleye 22 released", "ate 1 walleye", "gave sauger 12", "next day")
+  with_tool(() => {
+    _ = answers("walleye 15 kept\nsauger 12 kept\nnext day\nsauger 13 kept")
+    before = read_file("trip")
+    expect answers("insert {number} {entry}")[0].starts_with("Inserted #{number}: {entry} ")
+    expect answers("delete {number}")[0].starts_with("Deleted #{number}: {entry} ")
+    expect read_file("trip") == before
+  })
+}
+
 test "a species whose name begins with insert can still be caught" with scenarios {
   input = """
     insert 20 kept
@@ -1108,6 +1135,7 @@ test "a line that was answered outlasts a power cut in the same session" with sc
   (line, answer, listed) = each(
     ("sauger 12 kept", "Logged #2", "  #1  walleye 17.5 kept\n  #2  sauger 12 kept"),
     ("fix 1 sauger 12 kept", "Fixed #1", "  #1  sauger 12 kept"),
+    ("insert 1 sauger 12 kept", "Inserted #1", "  #1  sauger 12 kept\n  #2  walleye 17.5 kept"),
     ("delete 1", "Deleted #1", ""),
   )
   with_tool(() => {

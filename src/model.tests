@@ -42,6 +42,8 @@ pub type Step =
   | keep_varied(List<(Kind, Halves)>)
   | eat_held(Position)  // This names a fish that's in the cooler.
   | fix(Position, Event)
+  | insert(Position, Event)
+  | insert_then_delete(Position, Event)
   | delete(Position)
   | status
   | cooler
@@ -244,6 +246,8 @@ pub fn Model.new(take season: List<Regulation>, steps: [Step]) -> Model {
       }
       :eat_held(at) => model.eat_held(at)
       :fix(number, event) => model.correct("fix {number} {event.typed()}", number, [event])
+      :insert(number, event) => model.insert(number, event)
+      :insert_then_delete(number, event) => model.insert_then_delete(number, event)
       :delete(number) => model.correct("delete {number}", number, [])
       :status => model.show("status", model.status())
       :cooler => model.show("cooler", model.cooler())
@@ -333,6 +337,37 @@ fn Model.correct(edit self, line: Str, number: Int, events: [Event]) {
 
   @trip = wanted
   @answers.push(Answer { line, first, rest: @status() })
+}
+
+fn Model.insert(edit self, number: Int, event: Event) {
+  line = "insert {number} {event.typed()}"
+  if number < 1 or number > @trip.size {
+    return @answers.push(Answer { line, first: "Refused: there's no entry #{number}." })
+  }
+
+  // It's as if the event had been typed at that point, and then each later one again.
+  var trip = copy @trip[..number - 1]
+  var to_type: List<(Int, Event)> = [(number, event)]
+  for later in number..=@trip.size { to_type.push((later, @trip[later - 1])) }
+  for (shown, next) in to_type {
+    if @broken_by(trip, next) is [reason, ..] {
+      refusal = "Refused: #{shown}, {next.typed()}, would break a rule: {reason}."
+      return @answers.push(Answer { line, first: refusal, rest: @rows(next.kind()) })
+    }
+
+    trip.push(next)
+  }
+
+  @trip = trip
+  first = "Inserted #{number}: {event.typed()} (later entries move down)"
+  @answers.push(Answer { line, first, rest: @status() })
+}
+
+fn Model.insert_then_delete(edit self, number: Int, event: Event) {
+  before = copy @trip
+  @insert(number, event)
+  if @trip != before { @correct("delete {number}", number, []) }
+  expect @trip == before
 }
 
 // Every rule that the event would break, if it came after `earlier`, in the rules' order.

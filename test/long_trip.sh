@@ -22,6 +22,11 @@ code=0
 echo 'fix 1 walleye 16 kept' | "$PROGRAM" rules trip > out
 grep -q '^Day 201' out
 
+# A fish that's inserted at the start stays in the cooler for the whole trip.
+printf '%s\n' 'insert 1 next day' 'insert 1 walleye 15 kept' | "$PROGRAM" rules trip > out
+grep -q '^Day 202' out
+grep -q '^  walleye  *today 0 of 4, 4 left  possession 1 of 8' out
+
 # A cooler far fuller than any real one: 10,000 fish, each of its own length, under 100 size limits.
 {
   echo 'species carp: no limit'
@@ -39,3 +44,12 @@ printf '%s\n' 'ate 100 carp' 'carp 9950 kept' 'gave carp 10000' 'carp 9950 kept'
 grep -q '^Refused: the possession limit for carp over 100 is 9900' out
 { seq 101 9950; seq 9950 9999; } | paste -sd , - | sed 's/,/, /g; s/^/  carp: /' > expected
 tail -n 1 out | cmp expected -
+
+# The first two are lawful where they go, but spoil an entry that's thousands further on.
+code=0
+printf '%s\n' 'insert 2 ate 1 carp' 'insert 1 carp 200 kept' 'insert 1 carp 50 kept' |
+  "$PROGRAM" rules trip > out || code=$?
+[ "$code" = 1 ]
+grep -q '^Refused: #10002, gave carp 10000, would break a rule: you have no carp of 10000' out
+grep -q '^Refused: #9900, carp 101 kept, would break a rule: the possession limit' out
+grep -q '^Inserted #1: carp 50 kept' out
