@@ -66,7 +66,7 @@ toward each one that it exceeds, and toward all of its other limits, and slots s
 
 ## What's proved
 These hold for any rules and entries, once they've been read from text, and for a trip that has been
-corrected or reopened too.
+corrected, inserted into or reopened too.
 - At no point in the trip is a species, a group or a size over its daily or possession limit.
 - No fish inside a protected slot is in the ledger as kept.
 - Possession is the fish kept, less those eaten or given away, and is never below zero.
@@ -76,11 +76,15 @@ corrected or reopened too.
 - The ledger has only species that the rules name.
 - A refused entry or correction leaves the ledger unchanged, and an accepted one changes just that
   entry.
-- A new entry, a correction or a saved trip's list of entries is accepted exactly when the trip
-  would keep all of the above. The latest entry can always be deleted.
+- A refused insertion leaves the ledger unchanged. An accepted one adds just that entry, and keeps
+  all the others in their order. Deleting it next is never refused, and brings back the same
+  entries, counts and cooler.
+- A new entry, a correction, an insertion or a saved trip's list of entries is accepted exactly when
+  the trip would keep all of the above. The latest entry can always be deleted.
 - The rule that's picked for a refusal is one that the entry would really break, with its true
-  limit, slot, length or count. For a correction or a saved trip, the entry that's blamed is the
-  first to break a rule, under its present number.
+  limit, slot, length or count. For a correction, an insertion or a saved trip, the entry that's
+  blamed is the first to break a rule, under its present number. An inserted entry is blamed, under
+  the number that it would have had, exactly when it would have been refused at that point.
 - The number worked out for "may keep" is the most that the limits allow, for the shortest
   fish that no slot protects.
 - The text that's made to save a ledger reads back, under the same rules, as the same entries,
@@ -100,10 +104,11 @@ A saved trip is checked against the rules whenever it's read, which is for every
 ## What's only tested
 - **Reading the rules.** Drawn seasons, in various layouts, have to be read as written, and refused
   if a bad term is put anywhere in them. Size lines have examples, and the model's drawn seasons.
-- **Reading your lines, acting on them and wording the answers,** including the day's number, what's
-  left of each limit, the cooler's list, and that the first of several broken rules is named. A slow
-  model (src/model.tests) gives the answer to every line of drawn trips, in drawn seasons with
-  overlapping groups, size limits, several slots and omitted limits.
+- **Reading your lines, acting on them and wording the answers,** including which entry a typed
+  number means, the day's number, what's left of each limit, the cooler's list, and that the first
+  of several broken rules is named. A slow model (src/model.tests) gives the answer to every line of
+  drawn trips, in drawn seasons with overlapping groups, size limits, several slots and omitted
+  limits.
 - **Saving.** The tests cut the power during a save and just after an answer, spoil or remove the
   file during a session, and run several sessions on one trip at once.
 - **Matching names,** in the rules, your lines and a saved trip, despite capitals, odd spaces and

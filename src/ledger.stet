@@ -173,6 +173,11 @@ pub fn Ledger.insert(edit self, index: Int, entry: Entry) {
   spec wanted = law.inserted(old @entries, index, entry)
   claim if fails { identical(self, old self) } else { @entries == wanted }
 
+  // No other entry is lost, changed or put out of order.
+  claim if succeeds {
+    @entries[index] == entry and @entries.without(index) == old @entries
+  }
+
   // No lawful insertion is refused.
   claim succeeds == law.is_lawful(wanted, (old self).rules())
   claim @rules() == (old self).rules()
@@ -192,9 +197,47 @@ pub fn Ledger.insert(edit self, index: Int, entry: Entry) {
   var entries = copy @entries
   entries.insert(index, entry)
   self = Ledger.replay(@rules(), entries) catch conflict {
+    // The entries before the new one were lawful, and still are.
+    prove conflict.number > index by {
+      if conflict.number <= index { law.was_lawful(@entries, @rules(), conflict.number) }
+    }
+
+    // If a later entry is blamed, the trip is lawful up to and including the new one.
+    prove entries[..index + 1] == @entries[..index] + [entry]
+    prove (conflict.number > index + 1) == law.is_lawful(entries[..index + 1], @rules()) by {
+      if conflict.number > index + 1 {
+        law.was_lawful(entries[..conflict.number - 1], @rules(), index + 1)
+      }
+    }
+
     has_moved_down = conflict.number > index + 1
     fail Conflict { ..conflict, number: conflict.number - if has_moved_down { 1 } else { 0 } }
   }
+}
+
+// An entry that has just been inserted can always be deleted, and then the trip is as it was.
+pub proof fn deleting_undoes_inserting(ledger: Ledger, index: Int, entry: Entry) {
+  require 0 <= index < ledger.entries.size
+  claim if after_inserting(ledger, index, entry) is some(longer) {
+    after_deleting(longer, index) is some(after) and after.is_same_as(ledger)
+  }
+}
+
+// These two are for that claim, and return none if the change is refused.
+fn after_inserting(ledger: Ledger, index: Int, entry: Entry) -> Ledger? {
+  require 0 <= index < ledger.entries.size
+
+  var after = copy ledger
+  after.insert(index, entry) catch _ { return none }
+  after
+}
+
+fn after_deleting(ledger: Ledger, index: Int) -> Ledger? {
+  require 0 <= index < ledger.entries.size
+
+  var after = copy ledger
+  after.correct(index, none) catch _ { return none }
+  after
 }
 
 // Whatever has been accepted, the trip opens again under the same rules, with the same counts.
