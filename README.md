@@ -65,8 +65,10 @@ its length, so a fish of exactly 28 doesn't count above. A name may have several
 toward each one that it exceeds, and toward all of its other limits, and slots still apply.
 
 ## What's proved
-These hold for any rules and entries, once they've been read from text, and for a trip that has been
-corrected, inserted into or reopened too.
+These hold for any rules and entries, however the trip has been changed or reopened. "The rules" are
+those that the session started with, since an open session doesn't notice an edit to their file.
+
+**Every trip is lawful.**
 - At no point in the trip is a species, a group or a size over its daily or possession limit.
 - No fish inside a protected slot is in the ledger as kept.
 - Possession is the fish kept, less those eaten or given away, and is never below zero.
@@ -74,21 +76,28 @@ corrected, inserted into or reopened too.
   the shortest of its species, and a named length takes a fish that's there.
 - Every possession count is the number of fish in the cooler that count toward that limit.
 - The ledger has only species that the rules name.
-- A refused entry or correction leaves the ledger unchanged, and an accepted one changes just that
-  entry.
-- A refused insertion leaves the ledger unchanged. An accepted one adds just that entry, and keeps
-  all the others in their order. Deleting it next is never refused, and brings back the same
-  entries, counts and cooler.
-- A new entry, a correction, an insertion or a saved trip's list of entries is accepted exactly when
-  the trip would keep all of the above. The latest entry can always be deleted.
-- The rule that's picked for a refusal is one that the entry would really break, with its true
-  limit, slot, length or count. For a correction, an insertion or a saved trip, the entry that's
-  blamed is the first to break a rule, under its present number. An inserted entry is blamed, under
-  the number that it would have had, exactly when it would have been refused at that point.
-- The number worked out for "may keep" is the most that the limits allow, for the shortest
-  fish that no slot protects.
-- The text that's made to save a ledger reads back, under the same rules, as the same entries,
+
+**A change does just what you asked.** A change is a new entry, a fix, a deletion or an insertion.
+- A change is accepted exactly when the whole trip would still be lawful. The latest entry can
+  always be deleted.
+- A refused change leaves the ledger as it was.
+- An accepted change adds, replaces or removes just that entry. The others stay, in their order.
+- Deleting an entry right after you insert it is never refused, and brings back the same entries,
   counts and cooler.
+
+**The reasons and numbers are true.**
+- A refusal picks a rule that the entry would really break, with its true limit, slot, length or
+  count.
+- A refused fix, deletion or insertion blames the first entry that would break a rule, by the number
+  that it has now. If that's the inserted entry itself, it's by the number that it would have had.
+- "May keep" is the most that the limits allow, if each fish is the shortest that no slot protects.
+  There may be less room for longer fish.
+
+**A saved trip reads back.**
+- The text that's made to save a trip reads back, under the same rules, as the same entries, counts
+  and cooler.
+- A saved trip's entries are accepted exactly when they're lawful. If they aren't, the first one to
+  break a rule is blamed.
 
 The compiler also checks that the program writes files only through the function that saves the trip.
 That doesn't cover what your pager does.
