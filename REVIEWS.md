@@ -1,5 +1,58 @@
 # Reviews
 
+## 2027-01-07, a second look
+**One small bug was found.** It needs piped lines that end in a bare CR, and harms no saved entry.
+
+### The bug
+**Piped lines that end in a bare CR aren't always taken one at a time.** With a new trip:
+
+    printf 'walleye 15 kept\rwalleye 17\275 kept\rwalleye 16 kept\r' |
+      tmp/main example-rules.txt trip.json
+
+The byte `\275` is ½ in Latin-1, and isn't UTF-8.
+- **The right answer** is to log the 15, refuse the second line, and log the 16. NOTES.md says that
+  a line ends at a bare CR, and that a fish that may be kept is never refused. The program does just
+  that if the same lines end in LF.
+- **The program** printed only `Refused: that line isn't UTF-8 text.`, exited with 1, and saved
+  nothing. So two lawful fish were dropped, and the answer spoke of one line.
+- **Also,** `walleye 15 kept` and a CR, sent down a pipe that stayed open, was neither answered nor
+  saved in 3 s. It was logged when the pipe closed.
+
+### What else was tried
+- Ending a session: 450 sessions, three to a trip, killed by a signal while logging. All 20,021
+  fish that were answered were in the file under their numbers, and every trip opened again. A
+  hang-up or SIGTERM with `delete 1` half typed changed nothing.
+- The terminal: Ctrl-Z and `fg` at the prompt and in `less`, Ctrl-C and Ctrl-\ in `less`, searching
+  the history, pasted spreadsheet rows, sizes from 0 by 0 up, TERM dumb or unset, and redirected or
+  closed streams. `more` hangs after Ctrl-Z and `fg`, but it does so under `git log` too.
+- The trip's path: a folder, a missing folder, chains and loops of links, a 255-byte name and one
+  that isn't UTF-8. Also a save over a file size limit, kept permissions, and values edited by hand.
+- The rules: cut short at every byte, doubled, in UTF-16, with a byte-order mark, and from a pipe.
+- 4,000 drawn names that mix combining, cased and invisible characters. Each could be typed composed
+  or decomposed, and typing the ledger's lines again gave the same file.
+- 1,000 species, all in one group, with 1,005 size limits and a year's trip. A line took 0.2 s at
+  most. The 14 given cases also pass on the built program.
+
+### For the owner to decide
+These aren't bugs, since the spec leaves them open or README.md or NOTES.md allows them. Each was
+seen, and could hurt an angler.
+
+1. **A slip in the rules can turn a limit off with no warning.**
+   - `species walleye over 28: daily 1`, written for `size …`, makes a new species. A 29 and a 30
+     are both logged, while `status` shows a row `walleye over 28` that stays at "today 0 of 1".
+     `species walleye, sauger: daily 1`, meant as a group, limits neither fish.
+   - If the walleye's line is cut off before its slot, `walleye 22 kept` is logged. Neither `status`
+     nor `ledger` shows slots, so nothing looks amiss. Should a session list them when it starts?
+2. **A symbolic link whose target is away opens as a new trip.** With the trip on a drive that isn't
+   plugged in, `status` shows day 1 and "may keep 4". If the target's folder is there, the next fish
+   is `Logged #1`. This adds to the second case in the review below.
+3. **A name with a curly apostrophe can't be typed with a straight one.** Under
+   `species omble d’Amérique: daily 4`, as pasted from a web page, `omble d'Amérique 12 kept` is
+   refused, since "the rules have no species 'omble d'amérique'". The two look almost the same.
+4. **The prompt drops a typed byte that isn't UTF-8,** where a paste or a pipe refuses the line. If
+   the terminal sends Latin-1, `walleye 19½ kept` shows and is logged as `walleye 19 kept`, though
+   19.5 is in the slot of example-rules.txt.
+
 ## 2027-01-07, after `insert` was added
 **No bug was found.**
 
