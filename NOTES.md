@@ -1,10 +1,7 @@
 # Notes
 
 ## Open questions about the spec
-- Should an insertion go in if it was lawful at its own point, but makes a later entry break a rule?
-  A forgotten fish can push a later one over a limit, and a forgotten supper can take a fish that's
-  eaten later. The ticket for `insert` checks only the new entry, but rules 1, 4, 6 and 7 outrank
-  it. So the insertion is refused, and the answer names the later entry, to be corrected first.
+None.
 
 ## What must always hold
 1. I'm never over a daily or possession limit, for a species, a group or a size, after any line.
@@ -26,8 +23,9 @@
   midnight. A forgotten `next day` can be inserted, and splits the day there.
 - An inserted entry counts, and is checked, as if it had been typed at that point of the trip. It
   goes before an entry that's in the ledger, so nothing can be inserted after the last.
-- A refused insertion names the first entry that would break a rule: the new one by the number that
-  was typed, or a later one by the number that it has now.
+- An insertion that would make a later entry break a rule is refused too. The answer names the first
+  entry that would break one: the new one by the number that was typed, or a later one by the number
+  that it has now.
 - One set of rules covers the whole trip. If the rules are edited so that an earlier entry breaks
   them, the trip can't be opened until that entry is corrected under the old rules. A session that's
   already open keeps the rules that it started with, so it can still accept a fish that the edited
