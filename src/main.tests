@@ -662,6 +662,51 @@ test "a repeated size line stops the program" with scenarios {
   })
 }
 
+test "a size limit that's written as a species stops the program, even for a saved trip"
+    with scenarios {
+  (rules, number) = each(
+    ("species walleye: daily 4\nspecies walleye over 28: daily 1\n", 2),
+    ("species Lake Trout  OVER 30.50 : daily 1\nspecies lake trout: daily 2\n", 1),
+  )
+  saved = each<Text?>(none, one_walleye, one_walleye.replace("walleye", "walleye over 28"))
+  with_tool(() => {
+    write_file("rules", rules)
+    if saved is some(text) { write_file("trip", text) }
+    expect run_command("rules trip", input: "walleye 29 kept\nwalleye 30 kept\n") == fatal(
+      "line {number} of the rules: a species can't end with 'over' and a length; "
+        + "a size limit begins with 'size'"
+    )
+    expect read_file("trip") == saved
+  })
+}
+
+test "a species may have over elsewhere in its name, and a group may be named like a size limit"
+    with scenarios {
+  rules = """
+    species walleye: daily 4
+    species over 28 club perch: daily 2
+    species left over carp: daily 5
+    group walleye over 28 = walleye: daily 3
+    size walleye over 28: daily 1
+    """
+  session = """
+    > left over carp 12 kept
+    Logged #1: left over carp 12 kept
+      left over carp  today 1 of 5, 4 left  possession 1, no limit  may keep 4
+    > status
+    Day 1
+      walleye             today 0 of 4, 4 left  possession 0, no limit  may keep 3
+      over 28 club perch  today 0 of 2, 2 left  possession 0, no limit  may keep 2
+      left over carp      today 1 of 5, 4 left  possession 1, no limit  may keep 4
+      walleye over 28     today 0 of 3, 3 left  possession 0, no limit
+      walleye over 28     today 0 of 1, 1 left  possession 0, no limit
+    """
+  with_tool(() => {
+    write_file("rules", rules)
+    expect_session(session)
+  })
+}
+
 const walleye_season = """
   species walleye: daily 4, possession 8, slot 19.5-28
   species sauger: daily 6, possession 12
