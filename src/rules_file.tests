@@ -238,3 +238,25 @@ test "a bad term anywhere in a drawn season is refused, with its line" (
   expect parse(lines.map(line => line.text()).join("")) fails :in_line(number, _)
     and number == index + 1
 }
+
+test "a size limit in a drawn season is in force or refused, whichever word begins its line" (
+  drafts: Drafts,
+  which_line: u8,
+  over: Thousandths,
+  layout: Layout,
+) {
+  lines = lines_of(drafts)
+  limited = lines[Int(which_line) % lines.size].rule
+  length = max(over, 1)
+  heading = "{each("size", "species", "group")} {limited.name} over {layout.length(length)}"
+  added = Line { rule: limited, heading, terms: ["daily 1"], layout }
+  rules = parse((lines + [added]).map(line => line.text()).join("")) catch mistake {
+    expect mistake is :in_line(number, _) and number == lines.size + 1
+    expect not heading.starts_with("size")
+    return
+  }
+
+  members: List<Text> = if limited.scope is :group(listed) { listed } else { [limited.name] }
+  expect rules[lines.size].scope == :size(members, Length.units(length))
+  expect rules[lines.size].daily == 1
+}
