@@ -36,7 +36,7 @@ None.
   `fix 3` or `delete 3` hits what's now #3, and says what that was. `insert 3` goes before it.
 - A size line is a mistake if its name isn't a species or a group on an earlier line, if its length
   couldn't be a catch's (as 0 can't), if it has a slot, or if an earlier one has its name and
-  length. A species or a group that happens to be called `walleye over 28` doesn't clash with it.
+  length. A group that happens to be called `walleye over 28` doesn't clash with it.
 - A size limit has a row whenever its species or group has one, whatever the fish's length.
 - If an entry breaks several rules, the first in the rules is named: its slot, then its daily limit,
   then possession.

@@ -64,6 +64,12 @@ A size line limits the kept fish of a species or a group, from an earlier line, 
 its length, so a fish of exactly 28 doesn't count above. A name may have several. A fish counts
 toward each one that it exceeds, and toward all of its other limits, and slots still apply.
 
+A species whose name ends with `over` and a length that a catch could have, as in
+`species walleye over 28`, is a mistake, since `size` was meant. It stops the program even for a
+saved trip. A group may have such a name. Other slips can't be told from what's meant, so check the
+file against the regulations. A slot that's left out protects nothing, and `species walleye, sauger`
+is one species with a comma in its name, which limits neither fish.
+
 ## What's proved
 These hold for any rules and entries, however the trip has been changed or reopened. "The rules" are
 those that the session started with, since an open session doesn't notice an edit to their file.
@@ -112,7 +118,8 @@ A saved trip is checked against the rules whenever it's read, which is for every
 
 ## What's only tested
 - **Reading the rules.** Drawn seasons, in various layouts, have to be read as written, and refused
-  if a bad term is put anywhere in them. Size lines have examples, and the model's drawn seasons.
+  if a bad term is put anywhere in them. A drawn size limit has to be in force or refused, whichever
+  word begins its line. Size lines also have examples, and the model's drawn seasons.
 - **Reading your lines, acting on them and wording the answers,** including which entry a typed
   number means, the day's number, what's left of each limit, the cooler's list, and that the first
   of several broken rules is named. A slow model (src/model.tests) gives the answer to every line of

@@ -1,7 +1,7 @@
 // Reads a line that the angler has typed.
 import ./entry { Disposal, Entry, Fate, Fish, FishCount, Removal, SingleRemoval }
 import ./rules { Length, Rule }
-import ./words { parse_length, parse_name }
+import ./words { parse_fish_length, parse_name }
 
 // Entries are numbered from 1.
 pub type Change =
@@ -104,8 +104,4 @@ fn parse_removal(disposal: Disposal, words: [Str]) -> Entry {
   :removed_one(SingleRemoval { species, length: fish_length(last), disposal })
 }
 
-fn fish_length(word: Str) -> Length {
-  length = parse_length(word) else fail Misread.bad_length
-  if length <= 0 { fail Misread.bad_length }
-  length
-}
+fn fish_length(word: Str) -> Length { parse_fish_length(word) else fail Misread.bad_length }

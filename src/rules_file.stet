@@ -5,7 +5,7 @@
 //     size walleye over 28: daily 1, possession 2
 import ./entry { Fate }
 import ./rules { Limit, Rule, Slot }
-import ./words { length_text, parse_length, parse_name, split_lines }
+import ./words { length_text, parse_fish_length, parse_length, parse_name, split_lines }
 
 pub type Mistake = in_line(number: Int, reason: Text) | no_species
 
@@ -36,7 +36,7 @@ fn parse_rule(line: Str, above: [Rule]) -> Rule {
     }
   }
 
-  // A species or a group may happen to have the name that a size limit is given.
+  // A group may happen to have the name that a size limit is given.
   if above.any(other => other.name == rule.name and is_size(other) == is_size(rule)) {
     fail BadLine { reason: "'{rule.name}' already has a rule" }
   }
@@ -60,12 +60,20 @@ fn checked_name(text: Str) -> Text {
   name
 }
 
-// A line about such a species would be read as a different command.
 fn species_name(text: Str) -> Text {
   name = checked_name(text)
   words = name.words().list()
+
+  // A line about such a species would be read as a different command.
   if words[0] == "fix" or Fate.from_name(words[words.size - 1]) is not none {
     fail BadLine { reason: "a species can't begin with 'fix', or end with 'kept' or 'released'" }
+  }
+
+  // This is a size limit with the wrong first word. As a species, it would limit no fish.
+  if words.last_items(2) is ["over", length] and parse_fish_length(length) is not none {
+    fail BadLine {
+      reason: "a species can't end with 'over' and a length; a size limit begins with 'size'",
+    }
   }
 
   name
@@ -100,7 +108,7 @@ fn parse_size(text: Str, above: [Rule]) -> Rule {
   members: List<Text> = if limited.scope is :group(listed) { listed } else { [name] }
 
   written = words[words.size - 1]
-  if parse_length(written) is some(over) and over > 0 {
+  if parse_fish_length(written) is some(over) {
     return Rule { name: "{name} over {length_text(over)}", scope: :size(members, over) }
   }
 

@@ -33,7 +33,7 @@ test "size limits are read, for a species or a group" {
   ]
 }
 
-test "a size limit can't be repeated or built on, but a species may have its name" {
+test "a size limit can't be repeated or built on, but a group may have its name" {
   above = "species pike: no limit\nsize pike over 28: daily 1\n"
   expect parse(above + "size Pike over 28.0: possession 2") fails Mistake.in_line(
     3,
@@ -42,8 +42,13 @@ test "a size limit can't be repeated or built on, but a species may have its nam
   expect parse(
     above + each("size pike over 28 over 30", "group all = pike over 28") + ": daily 1"
   ) fails :in_line(3, _)
-  expect parse(above + "species pike over 28: daily 1\nsize pike over 28 over 30: daily 1")[3].scope
-    == :size(["pike over 28"], 30)
+  expect parse(above + "group pike over 28 = pike: daily 1\nsize pike over 28 over 30: daily 1")[3]
+    == Rule { name: "pike over 28 over 30", scope: :size(["pike"], 30), daily: 1 }
+}
+
+test "a species may end with over and something that no catch could measure" {
+  name = each("pike over", "pike over 0", "pike over 28in", "pike over 1.0005", "pike leftover 28")
+  expect parse("species {name}: daily 1") == [Rule { name, scope: :species([]), daily: 1 }]
 }
 
 expect parse("\u{feff}species pike: daily 3\r\n")
@@ -68,6 +73,10 @@ const bad_lines: List<(Text, Text)> = [
   ("species a\u{1b}b: daily 3", "a name can't contain =, + or a control character"),
   ("species fix: daily 3", "a species can't begin with 'fix', or end with 'kept' or 'released'"),
   ("species a kept: daily 3", "a species can't begin with 'fix', or end with 'kept' or 'released'"),
+  (
+    "species over 28: daily 1",
+    "a species can't end with 'over' and a length; a size limit begins with 'size'",
+  ),
   ("species Pike: daily 9", "'pike' already has a rule"),
   ("species perch:", "expected 'daily N', 'possession N' or 'slot A-B', not ''"),
   ("species perch: dialy 3", "expected 'daily N', 'possession N' or 'slot A-B', not 'dialy 3'"),

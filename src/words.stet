@@ -30,6 +30,12 @@ pub fn parse_length(text: Str) -> Length? {
   Length.read(text)
 }
 
+// A length that a catch could have. A slot can also start at 0.
+pub fn parse_fish_length(text: Str) -> Length? {
+  length = try parse_length(text)
+  if length > 0 { length } else { none }
+}
+
 pub fn length_text(length: Length) -> Text { length.text().without_trailing_zeros() }
 
 expect parse_name("  Lake \t TROUT ") == "lake trout"
