@@ -1319,6 +1319,46 @@ test "an open pager doesn't hold up another session" with scenarios {
   })
 }
 
+const warning = "Warning: earlier entries have changed outside this session. Check the ledger.\n"
+
+// Sends the bytes down a pipe that stays open, and returns what's printed for them.
+fn send(app: HostProcess, bytes: [u8]) -> Text {
+  before = app.stdout().size
+  app.type_bytes(bytes)
+  scenarios.wait(1s)
+  app.stdout()[before..]
+}
+
+test "a session warns once if an older copy replaces its trip, and carries on from that copy"
+    with scenarios {
+  with_tool(() => {
+    app = start_command("rules trip")
+    _ = send(app, "walleye 15 kept\n")
+    older = read_file("trip") else panic("a fish was logged")
+    _ = send(app, "walleye 16 kept\n")
+    write_file("trip", older)
+    expect send(app, "walleye 17 kept\n").starts_with("{warning}Logged #2: walleye 17 kept\n")
+    expect send(app, "cooler\n") == "In the cooler\n  walleye: 15, 17\n"
+    app.close_input()
+    expect app.wait_for_exit(1s) == 0
+    expect app.stderr() == ""
+  })
+}
+
+test "the warning is on the screen before the pager opens, and isn't paged" with scenarios {
+  with_tool(() => {
+    _ = answers("walleye 17.5 kept\nwalleye 16 kept")
+    Exec.register("sh", Script { steps: [:read_to_end, :sleep(1h)] })
+    app = start_at_terminal()
+    write_file("trip", one_walleye)
+    press(app, "ledger\r", "> ledger\n{warning.trim_end()}")
+    scenarios.wait(2h)
+    expect Exec.stdin_of(0) == one_walleye_ledger
+    expect_to_go_on(app)
+    expect screen(app).count("Warning") == 1
+  })
+}
+
 fn check_against(expected: Model) {
   with_tool(() => {
     write_file("rules", expected.rules_text())
