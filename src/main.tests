@@ -1334,7 +1334,7 @@ test "a session warns once if an older copy replaces its trip, and carries on fr
   with_tool(() => {
     app = start_command("rules trip")
     _ = send(app, "walleye 15 kept\n")
-    older = read_file("trip") else panic("a fish was logged")
+    older = saved_text()
     _ = send(app, "walleye 16 kept\n")
     write_file("trip", older)
     expect send(app, "walleye 17 kept\n").starts_with("{warning}Logged #2: walleye 17 kept\n")
@@ -1356,6 +1356,77 @@ test "the warning is on the screen before the pager opens, and isn't paged" with
     expect Exec.stdin_of(0) == one_walleye_ledger
     expect_to_go_on(app)
     expect screen(app).count("Warning") == 1
+  })
+}
+
+table Request | line: Str              | uses_trip: Bool {
+  keep        | "sauger 12 kept"       | true
+  release     | "walleye 22 released"  | true
+  eat         | "ate 1 sauger"         | true
+  sleep       | "next day"             | true
+  in_slot     | "walleye 22 kept"      | true
+  fix         | "fix 1 sauger 13 kept" | true
+  recall      | "fix 2"                | true
+  insert      | "insert 2 next day"    | true
+  delete      | "delete 1"             | true
+  delete_late | "delete 3"             | true
+  status      | "status"               | true
+  cooler      | "cooler"               | true
+  ledger      | "ledger"               | true
+  help        | "help"                 | false
+  misread     | "walleye"              | false
+}
+
+// `restore` puts back any version that the trip's file has had.
+type Turn = first(Request) | second(Request) | restore(version: u8)
+
+fn saved_text() -> Text { read_file("trip") else panic("the trip was saved") }
+
+// The saved entries, as a new session lists them.
+fn saved_entries() -> List<Text> {
+  answers("ledger").filter_map(row => row.cut('#').1.map(entry => copy entry))
+}
+
+// An open session, and what it should know.
+data Watched { app: HostProcess, seen: List<Text>, has_refused: Bool = false }
+
+// Apart from the warning, the session has to do what a new one does with a copy of the trip.
+fn Watched.ask(edit self, request: Request) {
+  has_changed = saved_entries().first_items(@seen.size) != @seen
+  write_file("copy", saved_text())
+  fresh = run_command("rules copy", input: request.line)
+
+  warned = if has_changed and request.uses_trip { warning } else { "" }
+  expect send(@app, "{request.line}\n") == "{warned}{fresh.stdout}"
+  expect read_file("trip") == read_file("copy")
+  if request.uses_trip { @seen = saved_entries() }
+  if fresh.exit_code == 1 { @has_refused = true }
+}
+
+test "a session warns just when the entries that it last saw no longer begin the trip" (
+  turns: List<Turn>,
+) with scenarios {
+  with_tool(() => {
+    _ = answers("sauger 11 kept\nwalleye 15 kept")
+    var versions: List<Text> = [saved_trip([]), one_walleye, saved_text()]
+    var sessions =
+      List.filled_by(2, _ => Watched { app: start_command("rules trip"), seen: saved_entries() })
+    scenarios.wait(1s)
+    for turn in turns {
+      match turn {
+        :first(request) => sessions[0].ask(request)
+        :second(request) => sessions[1].ask(request)
+        :restore(version) => write_file("trip", versions[Int(version) % versions.size])
+      }
+
+      versions.push_unique(saved_text())
+    }
+
+    for edit session in sessions {
+      session.ask(:status)
+      session.app.close_input()
+      expect session.app.wait_for_exit(1s) == if session.has_refused { 1 } else { 0 }
+    }
   })
 }
 
