@@ -15,6 +15,8 @@ None.
 8. An insertion adds just that one entry. All the others are still there, unchanged and in the same
    order.
 9. Deleting the entry that I've just inserted leaves the trip as it was.
+10. A session never carries on without an entry that it has seen, unless I removed or changed it
+    there, or it warns me.
 
 ## Other rules
 - A fish at the very end of a slot is inside it: a slot of 20-24 protects fish of 20 and of 24.
@@ -64,4 +66,7 @@ None.
 - A correction or an insertion is refused if the trip would then break a rule at any point, even on
   an earlier day.
 - Several sessions may share a trip. Each line applies to the trip as it's saved at that moment.
+- A session has seen the trip from the moment that it starts, and again at each line that uses it,
+  even one that's refused. `help` and a line that can't be read don't use it, so a warning of
+  changed entries waits for the next line that does. It comes before "there's no entry" too.
 - If the pager fails, the ledger is printed without it, and the session goes on.

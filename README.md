@@ -49,6 +49,16 @@ one that was accepted. Lines can also be piped in, and then the exit code is 1 i
 It's 2 if the rules or the trip can't be read, the trip can't be saved, or an answer can't be
 printed. The last line may still have been logged, so look at the ledger before you repeat it.
 
+If the entries that a session last read or saved are no longer the beginning of the saved trip, its
+next answer that uses the trip begins with this line:
+
+    Warning: earlier entries have changed outside this session. Check the ledger.
+
+An older copy may have replaced the file, or another session may have fixed, deleted or inserted an
+entry. Your line is still handled, on the trip as it's saved. The warning comes once for each such
+change, and doesn't affect the exit code. Entries that were only added at the end never bring it.
+A change that's made between sessions goes unnoticed.
+
 ## The rules file
     species walleye: daily 4, possession 8, slot 19.5-28
     species sauger: daily 6, possession 12
@@ -127,6 +137,8 @@ A saved trip is checked against the rules whenever it's read, which is for every
   limits.
 - **Saving.** The tests cut the power during a save and just after an answer, spoil or remove the
   file during a session, and run several sessions on one trip at once.
+- **Warning of changed entries.** Two open sessions take drawn turns, while earlier versions of the
+  file are put back. Each has to warn just when it should, and otherwise act as a new session does.
 - **Matching names,** in the rules, your lines and a saved trip, despite capitals, odd spaces and
   invisible characters.
 - **The prompt and the pager,** on a simulated terminal. test/pager.sh also runs real commands as

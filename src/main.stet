@@ -49,7 +49,7 @@ fn run(options: Options) -> u8 {
   }
 
   io.write_stdout("{report.status(ledger)}Type a catch, or 'help'.\n")
-  input.read_from_prompt(edit session) catch terminal.NoTerminal(_) {
+  input.read_from_prompt(edit session, ledger.entries) catch terminal.NoTerminal(_) {
     input.read_plain_lines(edit session)
   }
 

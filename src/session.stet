@@ -18,10 +18,6 @@ pub type Session {
 
 pub fn Session.new(take trip: TripFile) -> Session { Session { trip } }
 
-pub fn Session.entry_lines(edit self) -> List<Text> {
-  @trip.load().entries.map(entry => entry.line())
-}
-
 // Returns the line that the angler has just asked to edit, if any.
 pub fn Session.take_recalled(edit self) -> Text? { @recalled.take() }
 
@@ -42,16 +38,20 @@ fn Session.answer_line(edit self, line: Str) {
 
 fn Session.carry_out(edit self, typed: Command) {
   match typed {
-    :change(change) => io.write_stdout(@trip.update((edit ledger) => apply(edit ledger, change)))
+    :change(change) => @say(@trip.update((edit ledger) => apply(edit ledger, change)))
     :recall(number) => {
       line = numbered(@trip.load(), number).line()
-      io.write_stdout("#{number} is: {line}\n")
+      @say("#{number} is: {line}\n")
       @recalled = "fix {number} {line}"
     }
-    :status => io.write_stdout(report.status(@trip.load()))
-    :cooler => io.write_stdout(report.cooler(@trip.load()))
-    :ledger => page(report.whole_trip(@trip.load()))
-    :help => io.write_stdout(command.help)
+    :status => @say(report.status(@trip.load()))
+    :cooler => @say(report.cooler(@trip.load()))
+    :ledger => {
+      ledger = @trip.load()
+      @warn_of_outside_change()
+      page(report.whole_trip(ledger))
+    }
+    :help => @say(command.help)
     :quit => @is_over = true
   }
 }
@@ -126,5 +126,18 @@ fn numbered(ledger: Ledger, number: Int) -> Entry {
 
 fn Session.refuse(edit self, reason: Str, remaining: Str = "") {
   @has_refused = true
-  io.write_stdout("Refused: {reason}.\n{remaining}")
+  @say("Refused: {reason}.\n{remaining}")
+}
+
+fn Session.say(edit self, answer: Str) {
+  @warn_of_outside_change()
+  io.write_stdout(answer)
+}
+
+fn Session.warn_of_outside_change(edit self) {
+  if @trip.take_outside_change() {
+    io.write_stdout(
+      "Warning: earlier entries have changed outside this session. Check the ledger.\n"
+    )
+  }
 }

@@ -8,7 +8,13 @@ import ./ledger { Conflict, Ledger }
 import ./rules { Rule }
 import ./words { parse_name }
 
-pub type TripFile { path: Path, pub readonly rules: List<Rule>, has_existed: Bool = false }
+pub type TripFile {
+  path: Path,
+  pub readonly rules: List<Rule>,
+  has_existed: Bool = false,
+  seen: List<Entry> = [],  // the entries that were last read or saved
+  has_changed_outside: Bool = false,
+}
 
 pub fn TripFile.new(take path: Path, take rules: List<Rule>) -> TripFile {
   TripFile { path, rules }
@@ -27,27 +33,32 @@ pub fn TripFile.load(edit self) -> Ledger {
 // Changes the saved trip while other sessions wait, and returns the answer of `change` once it's on
 // disk. If `change` fails, nothing is saved.
 pub fn TripFile.update<E>(edit self, change: readonly fn(edit Ledger) -> Text fails E) -> Text {
-  var answer = ""
+  var answer = "", entries = List<Entry>()
   io.update(copy @path, contents => {
     var ledger = @open(contents)
     answer = change(edit ledger)
+    entries = ledger.entries
     encode(ledger)
   })
 
   @has_existed = true
+  @seen = entries
   answer
 }
+
+// Whether, since this was last asked, a read has found that the entries seen before it were no
+// longer the beginning of the trip.
+pub fn TripFile.take_outside_change(edit self) -> Bool { replace(edit @has_changed_outside, false) }
 
 // A trip that has no file yet has no entries. One that has lost its file mustn't pass for that,
 // since the angler still has its fish.
 fn TripFile.open(edit self, contents: [u8]?) -> Ledger {
-  if contents is some(saved) {
-    @has_existed = true
-    return decode(saved, @rules)
-  }
-
-  if @has_existed { fail Unusable.gone }
-  Ledger.new(@rules)
+  if contents is none and @has_existed { fail Unusable.gone }
+  ledger = if contents is some(saved) { decode(saved, @rules) } else { Ledger.new(@rules) }
+  @has_existed = contents is not none
+  if ledger.entries.first_items(@seen.size) != @seen { @has_changed_outside = true }
+  @seen = ledger.entries
+  ledger
 }
 
 fn encode(ledger: Ledger) -> List<u8> {
