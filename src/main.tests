@@ -1,5 +1,6 @@
 // These tests run the real main on a simulated machine.
 import exec { Script }
+import file_details
 import extra/tui
 import server/scenarios {
   HostProcess, becomes_true, start_command, CommandResult, check_all_or_nothing, check_concurrent,
@@ -182,6 +183,21 @@ test "an entry that can't be saved isn't reported as logged" with scenarios {
   with_tool(() => {
     expect run_command("rules nowhere/trip", input: "next day")
       == fatal("\"nowhere/trip\": no such file or folder")
+  })
+}
+
+const broken_link =
+  "the trip's name is a symbolic link that leads to no file. Is its drive plugged in?"
+
+test "a link to a missing trip doesn't pass for a new trip" with scenarios {
+  with_tool(() => {
+    write_file("drive/photo", "")
+    file_details.make_symlink("drive/trip", "trip")
+    expect run_command("rules trip", input: "status\nwalleye 15 kept") == fatal(broken_link)
+    expect read_file("drive/trip") is none
+
+    write_file("drive/trip", one_walleye)
+    expect answers("walleye 15 kept")[0] == "Logged #2: walleye 15 kept"
   })
 }
 
