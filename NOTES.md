@@ -1,7 +1,10 @@
 # Notes
 
 ## Open questions about the spec
-None.
+- Should a trip whose folder is missing stop the program too? Only the trip's own name is checked
+  for a link that leads nowhere. If `trips` is such a link, `trips/june.json` still shows day 1,
+  though the first entry can't be saved and stops the session. To tell, the program would need to
+  look at the folders above the trip, which package.stet doesn't allow.
 
 ## What must always hold
 1. I'm never over a daily or possession limit, for a species, a group or a size, after any line.
@@ -32,8 +35,8 @@ None.
   them, the trip can't be opened until that entry is corrected under the old rules. A session that's
   already open keeps the rules that it started with, so it can still accept a fish that the edited
   rules forbid.
-- Any name that has no file is a new trip, so a mistyped name shows day 1 and an empty cooler, with
-  no warning.
+- Any name that has no file, and isn't a symbolic link, is a new trip. So a mistyped name shows
+  day 1 and an empty cooler, with no warning.
 - A deletion or an insertion renumbers the later entries. If another session has just made one,
   `fix 3` or `delete 3` hits what's now #3, and says what that was. `insert 3` goes before it.
 - A size line is a mistake if its name isn't a species or a group on an earlier line, if its length

@@ -49,6 +49,9 @@ one that was accepted. Lines can also be piped in, and then the exit code is 1 i
 It's 2 if the rules or the trip can't be read, the trip can't be saved, or an answer can't be
 printed. The last line may still have been logged, so look at the ledger before you repeat it.
 
+The trip's name may be a symbolic link. If that leads to no file, as when its drive isn't plugged
+in, the program stops with exit code 2 and creates nothing. So start a new trip by its real name.
+
 If the entries that a session last read or saved are no longer the beginning of the saved trip, its
 next answer that uses the trip begins with this line:
 
@@ -136,7 +139,8 @@ A saved trip is checked against the rules whenever it's read, which is for every
   drawn trips, in drawn seasons with overlapping groups, size limits, several slots and omitted
   limits.
 - **Saving.** The tests cut the power during a save and just after an answer, spoil or remove the
-  file during a session, and run several sessions on one trip at once.
+  file during a session, and run several sessions on one trip at once. They also try chains of
+  symbolic links, which lead to a trip or nowhere.
 - **Warning of changed entries.** Two open sessions take drawn turns, while earlier versions of the
   file are put back. Each has to warn just when it should, and otherwise act as a new session does.
 - **Matching names,** in the rules, your lines and a saved trip, despite capitals, odd spaces and

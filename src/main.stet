@@ -62,6 +62,8 @@ fn main() -> u8 {
     message = match failure {
       Fatal(fatal) => fatal.message
       Unusable(:gone) => "the trip's file has been moved or deleted. Put it back to carry on"
+      Unusable(:broken_link) =>
+        "the trip's name is a symbolic link that leads to no file. Is its drive plugged in?"
       Unusable(:damaged(why)) => "the trip's file is damaged, or isn't a trip: {why}"
       Unusable(:against_the_rules(conflict)) =>
         "these rules don't fit the saved trip, since {report.conflict(conflict)}"

@@ -20,13 +20,20 @@ pub fn TripFile.new(take path: Path, take rules: List<Rule>) -> TripFile {
   TripFile { path, rules }
 }
 
-pub type Unusable = gone | damaged(Text) | against_the_rules(Conflict)
+pub type Unusable = gone | broken_link | damaged(Text) | against_the_rules(Conflict)
 
 data SavedTrip { entries: List<Entry> }
 SavedTrip is Json { is_saved = true }
 
 pub fn TripFile.load(edit self) -> Ledger {
-  saved = io.read(@path) catch io.Error { reason: :missing, .. } { return @open(none) }
+  saved = io.read(@path) catch e {
+    if e.reason is :missing { return @open(none) }
+
+    // These come from a link that leads under a file, or round in a loop.
+    if e.reason is :not_folder | :invalid and @is_link() { fail Unusable.broken_link }
+    fail e
+  }
+
   @open(saved)
 }
 
@@ -50,16 +57,19 @@ pub fn TripFile.update<E>(edit self, change: readonly fn(edit Ledger) -> Text fa
 // longer the beginning of the trip.
 pub fn TripFile.take_outside_change(edit self) -> Bool { replace(edit @has_changed_outside, false) }
 
-// A trip that has no file yet has no entries. One that has lost its file mustn't pass for that,
-// since the angler still has its fish.
+// A trip that has no file yet has no entries. One that has lost its file, or whose link leads to
+// none, mustn't pass for that, since the angler still has its fish.
 fn TripFile.open(edit self, contents: [u8]?) -> Ledger {
   if contents is none and @has_existed { fail Unusable.gone }
+  if contents is none and @is_link() { fail Unusable.broken_link }
   ledger = if contents is some(saved) { decode(saved, @rules) } else { Ledger.new(@rules) }
   @has_existed = contents is not none
   if ledger.entries.first_items(@seen.size) != @seen { @has_changed_outside = true }
   @seen = ledger.entries
   ledger
 }
+
+fn TripFile.is_link(self) -> Bool { io.stat_no_follow(@path)?.kind == :link }
 
 fn encode(ledger: Ledger) -> List<u8> {
   json.encode(SavedTrip { entries: ledger.entries }).into_bytes()

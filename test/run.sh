@@ -18,3 +18,16 @@ echo status | "$PROGRAM" rules trip | grep -q 'today 3 of 3, 0 left'
 echo ledger | PAGER=false "$PROGRAM" rules trip > out 2> err
 grep -q '#3  walleye 1. kept' out
 [ ! -s err ]
+
+# A real link that leads to no file stops the program, and works once its trip is there.
+mkdir drive
+ln -s drive/trip link
+code=0
+echo 'next day' | "$PROGRAM" rules link > out 2> err || code=$?
+[ "$code" = 2 ]
+grep -q 'symbolic link that leads to no file' err
+[ ! -s out ]
+[ -z "$(ls -A drive)" ]
+cp trip drive/trip
+echo 'next day' | "$PROGRAM" rules link | grep -q '^Logged #4'
+[ -L link ]
