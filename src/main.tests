@@ -112,6 +112,74 @@ test "lines are answered one by one, however they end" with scenarios {
   })
 }
 
+// Its ½ is in Latin-1, which isn't UTF-8.
+const latin1_line: List<u8> = concat(["walleye 17", [0xbd], " kept"])
+
+test "a byte that isn't UTF-8 spoils only its own line, when lines end in CR" with scenarios {
+  input = concat(["walleye 15 kept\r", latin1_line, "\rwalleye 16 kept\r"])
+  with_tool(() => {
+    result = run_command("rules trip", input: input)
+    expect result.exit_code == 1
+    expect result.stdout.lines().filter(line => not line.starts_with(" ")) == [
+      "Logged #1: walleye 15 kept",
+      "Refused: that line isn't UTF-8 text.",
+      "Logged #2: walleye 16 kept",
+    ]
+    expect answers("cooler") == ["In the cooler", "  walleye: 15, 16"]
+  })
+}
+
+test "a line that ends in CR is answered and saved while its pipe is still open" with scenarios {
+  with_tool(() => {
+    app = start_command("rules trip")
+    expect send(app, "walleye 17.5 kept\r").starts_with("Logged #1: walleye 17.5 kept\n")
+    expect read_file("trip") == one_walleye
+  })
+}
+
+test "one input may mix its line endings" with scenarios {
+  input = "walleye 15 kept\rwalleye 22 kept\r\nwalleye 16 kept\rinsert 1 next day\u{2028}"
+    + "delete 2\u{85}fix 2 walleye 17 kept\u{c}ledger\r"
+  output = """
+    Logged #1: walleye 15 kept
+      walleye  today 1 of 4, 3 left  possession 1 of 8, 7 left  may keep 3
+    Refused: the slot protects walleye from 19.5 to 28.
+      walleye  today 1 of 4, 3 left  possession 1 of 8, 7 left  may keep 3
+    Logged #2: walleye 16 kept
+      walleye  today 2 of 4, 2 left  possession 2 of 8, 6 left  may keep 2
+    Inserted #1: next day (later entries move down)
+    Day 2
+      walleye  today 2 of 4, 2 left  possession 2 of 8, 6 left  may keep 2
+    Deleted #2: walleye 15 kept (later entries move up)
+    Day 2
+      walleye  today 1 of 4, 3 left  possession 1 of 8, 7 left  may keep 3
+    Fixed #2: walleye 17 kept (it was walleye 16 kept)
+    Day 2
+      walleye  today 1 of 4, 3 left  possession 1 of 8, 7 left  may keep 3
+    Day 1
+      #1  next day
+
+    Day 2
+      #2  walleye 17 kept
+
+    What remains
+      walleye  today 1 of 4, 3 left  possession 1 of 8, 7 left  may keep 3
+    """
+  later = """
+    > walleye 18 kept
+    Logged #3: walleye 18 kept
+      walleye  today 2 of 4, 2 left  possession 2 of 8, 6 left  may keep 2
+    > cooler
+    In the cooler
+      walleye: 17, 18
+    """
+  with_tool(() => {
+    write_file("rules", "species walleye: daily 4, possession 8, slot 19.5-28\n")
+    expect answers(input).join("\n") == output
+    expect_session(later)
+  })
+}
+
 test "a species that was pasted with a soft hyphen or a zero-width space can be typed"
     with scenarios {
   with_tool(() => {
