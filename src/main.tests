@@ -1563,6 +1563,70 @@ test "a session warns just when the entries that it last saw no longer begin the
   })
 }
 
+// Bytes that are a part of a longer ending, or that aren't UTF-8, or both.
+table Stray       | bytes: List<u8> {
+  half            | [0xbd]
+  next_line_start | [0xc2]
+  next_line_end   | [0x85]
+  separator_start | [0xe2, 0x80]
+  separator_end   | [0xa8]
+  ellipsis        | [0xe2, 0x80, 0xa6]
+  a_with_ring     | [0xc3, 0x85]
+}
+
+type PipedLine = request(Request) | spoiled(Request, Stray) | stray(Stray) | raw(List<u8>) | blank
+
+fn PipedLine.bytes(self) -> List<u8> {
+  match self {
+    :request(request) => copy request.line.bytes
+    :spoiled(request, stray) => concat([request.line, stray.bytes])
+    :stray(stray) => stray.bytes
+    :raw(bytes) => bytes
+    :blank => []
+  }
+}
+
+test "piped lines get the same answers and save the same trip, however they end" (
+  lines: List<(PipedLine, Ending)>,
+  last: PipedLine,
+) with scenarios {
+  with_lf = lines.flat_map(((line, _)) => concat([line.bytes(), "\n"]))
+  as_drawn = lines.flat_map(((line, ending)) => concat([line.bytes(), ending.written]))
+  with_tool(() => {
+    expect run_command("rules trip", input: as_drawn + last.bytes())
+      == run_command("rules other", input: concat([with_lf, last.bytes(), "\n"]))
+    expect read_file("trip") == read_file("other")
+  })
+}
+
+test "each line on an open pipe is answered once its ending arrives, even in pieces" (
+  lines: List<(PipedLine, Ending, u8)>,
+) with scenarios {
+  with_tool(() => {
+    app = start_command("rules trip")
+    with_lf = start_command("rules other")
+    for (line, ending, cut) in lines {
+      bytes = concat([line.bytes(), ending.written])
+      at = max(bytes.size - Int(cut) % 5, 0)
+      expect send(app, bytes[..at]) + send(app, bytes[at..])
+        == send(with_lf, concat([line.bytes(), "\n"]))
+      expect read_file("trip") == read_file("other")
+    }
+  })
+}
+
+test "a byte that isn't UTF-8 spoils only its own line of a paste" with scenarios {
+  ending = each(Ending.all).written
+  lines = concat(["walleye 15 kept", ending, latin1_line, ending, "walleye 16 kept"])
+  with_tool(() => {
+    app = start_at_terminal()
+    app.type_bytes(concat(["\u{1b}[200~", lines, "\u{1b}[201~"]))
+    press(app, "\r", "Logged #2: walleye 16 kept")
+    expect screen(app).count("Refused") == 1
+    expect answers("cooler") == ["In the cooler", "  walleye: 15, 16"]
+  })
+}
+
 fn check_against(expected: Model) {
   with_tool(() => {
     write_file("rules", expected.rules_text())
