@@ -20,6 +20,7 @@
 9. Deleting the entry that I've just inserted leaves the trip as it was.
 10. A session never carries on without an entry that it has seen, unless I removed or changed it
     there, or it warns me.
+11. Piped lines get the same answers, and save the same trip, whichever line ending they have.
 
 ## Other rules
 - A fish at the very end of a slot is inside it: a slot of 20-24 protects fish of 20 and of 24.
@@ -53,7 +54,9 @@
 - A released fish counts toward nothing, whatever its length.
 - A species that the rules don't name is refused, even if it was released, so that a misspelling
   can't get around a limit.
-- A line, in the rules or typed, ends at any of Unicode's line endings, such as a bare CR.
+- A line, in the rules or typed, ends at any of Unicode's line endings, such as a bare CR. A
+  piped line is answered as soon as its ending arrives. A piped or pasted line that isn't UTF-8 is
+  refused, and the lines around it aren't affected.
 - Any run of spaces in a name counts as one space, even the no-break kind. Invisible characters,
   such as a soft hyphen, are ignored, but marks that change the direction of text are refused.
 - Names are shown as they're compared, so Weißfisch is shown as weissfisch. Turkish İ and ı aren't

@@ -138,6 +138,8 @@ A saved trip is checked against the rules whenever it's read, which is for every
   of several broken rules is named. A slow model (src/model.tests) gives the answer to every line of
   drawn trips, in drawn seasons with overlapping groups, size limits, several slots and omitted
   limits.
+- **Line endings.** Drawn lines, some with bad bytes, have to be answered and saved under any
+  endings as they are under LF, whether they're piped in at once or in pieces.
 - **Saving.** The tests cut the power during a save and just after an answer, spoil or remove the
   file during a session, and run several sessions on one trip at once. They also try chains of
   symbolic links, which lead to a trip or nowhere.

@@ -137,6 +137,11 @@ test "a line that ends in CR is answered and saved while its pipe is still open"
   })
 }
 
+test "a byte-order mark may come before the first line, even a blank one" with scenarios {
+  start = each("\u{feff}", "\u{feff}\n", "\u{feff}\r")
+  with_tool(() => { expect answers("{start}cooler") == ["The cooler is empty."] })
+}
+
 test "one input may mix its line endings" with scenarios {
   input = "walleye 15 kept\rwalleye 22 kept\r\nwalleye 16 kept\rinsert 1 next day\u{2028}"
     + "delete 2\u{85}fix 2 walleye 17 kept\u{c}ledger\r"

@@ -7,7 +7,8 @@ import ./entry { Entry }
 import ./ledger { Conflict, Ledger }
 import ./report
 import ./trip_file { TripFile }
-import ./words { split_lines }
+
+const byte_order_mark = "\u{feff}"
 
 pub type Session {
   trip: TripFile,
@@ -21,15 +22,11 @@ pub fn Session.new(take trip: TripFile) -> Session { Session { trip } }
 // Returns the line that the angler has just asked to edit, if any.
 pub fn Session.take_recalled(edit self) -> Text? { @recalled.take() }
 
-// The input may hold several lines, as a paste does.
-pub fn Session.answer(edit self, input: [u8]) {
-  text = input.utf8() else return @refuse(Misread.not_text.hint)
-  for line in split_lines(text) {
-    if not @is_over { @answer_line(line) }
-  }
-}
-
-fn Session.answer_line(edit self, line: Str) {
+// Answers one line, which comes without its ending. A line that follows `quit` is ignored.
+pub fn Session.answer(edit self, bytes: [u8]) {
+  if @is_over { return }
+  text = bytes.utf8() else return @refuse(Misread.not_text.hint)
+  line = text.trim_prefix(byte_order_mark)
   if unicode.trim(line).is_empty() { return }
   @recalled = none  // This line may change or renumber the entry that was brought back.
   typed = command.parse(line, @trip.rules) catch misread { return @refuse(misread.hint) }

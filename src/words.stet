@@ -8,8 +8,21 @@ pub fn split_lines(text: Str) -> List<Str> {
   text.lines().flat_map(line => unicode.split_where(line, ends_a_line))
 }
 
+// Returns what's before the line ending that the bytes end with, if they end with one. That needn't
+// be UTF-8.
+pub fn strip_line_ending(bytes: [u8]) -> [u8]? {
+  for size in 1..=3 {  // No ending has more bytes.
+    at = bytes.size - size
+    if bytes.decode_char(at) is some((char, width)) {
+      return if width == size and ends_a_line(char) { bytes[..at] } else { none }
+    }
+  }
+
+  none
+}
+
 fn ends_a_line(char: Char) -> Bool {
-  char is '\r' | '\u{b}' | '\u{c}' | '\u{85}' | '\u{2028}' | '\u{2029}'
+  char is '\n' | '\r' | '\u{b}' | '\u{c}' | '\u{85}' | '\u{2028}' | '\u{2029}'
 }
 
 // Returns the one spelling of a name that's stored and compared: in lower case, with single spaces,
