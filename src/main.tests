@@ -1223,6 +1223,93 @@ test "a species whose name begins with insert can still be caught" with scenario
   })
 }
 
+test "curly apostrophes count as straight ones, in the rules and in typed lines" with scenarios {
+  rules = """
+    species omble d’Amérique: daily 2, possession 4
+    species ‘o‘io: daily 3
+    group angler's choice = omble d'Amérique + ’o'io: daily 3
+    size angler’s choice over 20: daily 1
+    """
+  session = """
+    > omble d'Amérique 12 kept
+    Logged #1: omble d'amérique 12 kept
+      omble d'amérique         today 1 of 2, 1 left  possession 1 of 4, 3 left  may keep 1
+      angler's choice          today 1 of 3, 2 left  possession 1, no limit
+      angler's choice over 20  today 0 of 1, 1 left  possession 0, no limit
+    > OMBLE D’AMÉRIQUE 21 kept
+    Logged #2: omble d'amérique 21 kept
+      omble d'amérique         today 2 of 2, 0 left  possession 2 of 4, 2 left  may keep 0
+      angler's choice          today 2 of 3, 1 left  possession 2, no limit
+      angler's choice over 20  today 1 of 1, 0 left  possession 1, no limit
+    > omble d‘amérique 13 kept
+    Refused: the daily limit for omble d'amérique is 2.
+      omble d'amérique         today 2 of 2, 0 left  possession 2 of 4, 2 left  may keep 0
+      angler's choice          today 2 of 3, 1 left  possession 2, no limit
+      angler's choice over 20  today 1 of 1, 0 left  possession 1, no limit
+    > 'o'io 22 kept
+    Refused: the daily limit for angler's choice over 20 is 1.
+      'o'io                    today 0 of 3, 3 left  possession 0, no limit  may keep 1
+      angler's choice          today 2 of 3, 1 left  possession 2, no limit
+      angler's choice over 20  today 1 of 1, 0 left  possession 1, no limit
+    > 'o’io 14 kept
+    Logged #3: 'o'io 14 kept
+      'o'io                    today 1 of 3, 2 left  possession 1, no limit  may keep 0
+      angler's choice          today 3 of 3, 0 left  possession 3, no limit
+      angler's choice over 20  today 1 of 1, 0 left  possession 1, no limit
+    > ate omble d’amérique 21
+    Logged #4: ate omble d'amérique 21
+      omble d'amérique         today 2 of 2, 0 left  possession 1 of 4, 3 left  may keep 0
+      angler's choice          today 3 of 3, 0 left  possession 2, no limit
+      angler's choice over 20  today 1 of 1, 0 left  possession 0, no limit
+    > cooler
+    In the cooler
+      omble d'amérique: 12
+      'o'io: 14
+    """
+  with_tool(() => {
+    write_file("rules", rules)
+    expect_session(session)
+  })
+}
+
+test "a trip that was saved with curly apostrophes still opens, and its fish count" with scenarios {
+  entries = [
+    `{"caught":{"species":"omble d’amérique","length":12.000,"fate":"kept"}}`,
+    `{"caught":{"species":"omble d’amérique","length":14.000,"fate":"kept"}}`,
+    `{"removed":{"species":"omble d’amérique","count":1,"disposal":"ate"}}`,
+  ]
+  session = """
+    > omble d'Amérique 15 kept
+    Logged #4: omble d'amérique 15 kept
+      omble d'amérique  today 3 of 3, 0 left  possession 2, no limit  may keep 0
+    > omble d’Amérique 16 kept
+    Refused: the daily limit for omble d'amérique is 3.
+      omble d'amérique  today 3 of 3, 0 left  possession 2, no limit  may keep 0
+    > ledger
+    Day 1
+      #1  omble d'amérique 12 kept
+      #2  omble d'amérique 14 kept
+      #3  ate 1 omble d'amérique
+      #4  omble d'amérique 15 kept
+
+    What remains
+      omble d'amérique  today 3 of 3, 0 left  possession 2, no limit  may keep 0
+    """
+  with_tool(() => {
+    write_file("rules", "species omble d’Amérique: daily 3\n")
+    write_file("trip", saved_trip(entries))
+    expect_session(session)
+  })
+}
+
+test "two species can't differ only in an apostrophe" with scenarios {
+  with_tool(() => {
+    write_file("rules", "species omble d’Amérique: daily 4\nspecies omble d'Amérique: daily 2\n")
+    expect run_command("rules trip", input: "status")
+      == fatal("line 2 of the rules: 'omble d'amérique' already has a rule")
+  })
+}
+
 fn screen(app: HostProcess) -> Text {
   var pane = tui.Pane.new(80, 24, 0)
   _ = pane.push(app.terminal_output().bytes)
