@@ -1,4 +1,5 @@
 // These tests run the real main on a simulated machine.
+import arrays
 import exec { Script }
 import file_details
 import io
@@ -1307,6 +1308,48 @@ test "two species can't differ only in an apostrophe" with scenarios {
     write_file("rules", "species omble d’Amérique: daily 4\nspecies omble d'Amérique: daily 2\n")
     expect run_command("rules trip", input: "status")
       == fatal("line 2 of the rules: 'omble d'amérique' already has a rule")
+  })
+}
+
+table Apostrophe | written: Str {
+  straight       | "'"
+  right          | "’"
+  left           | "‘"
+}
+
+const name_pieces: List<Text> = ["", "o", "Dé", " x ", "\u{301}"]
+
+// Uses a name wherever one can go, and returns what's printed and what's saved.
+fn use_everywhere(names: [Text; 8]) -> (List<Text>, Text) {
+  rules = """
+    species {names[0]}: daily 3
+    group all {names[1]} = {names[2]}: possession 3
+    size all {names[3]} over 20: daily 1
+    """
+  input = """
+    {names[4]} 21 kept
+    {names[5]} 22 kept
+    ate {names[6]} 21
+    gave 1 {names[4]}
+    unknown {names[5]} 9 kept
+    ledger
+    """
+  write_file("rules", rules)
+  write_file("trip", one_walleye.replace("walleye", names[7]))
+  (answers(input), saved_text())
+}
+
+test "a name means and shows the same, whichever apostrophes each use of it has" (
+  pieces: [u8; 2],
+  shapes: [[Apostrophe; 2]; 8],
+) with scenarios {
+  [middle, end] = arrays.map(pieces, piece => name_pieces[Int(piece) % name_pieces.size])
+  names = arrays.map(shapes, shape => "{shape[0].written}{middle}{shape[1].written}{end}")
+  straight = arrays.map(shapes, _ => "'{middle}'{end}")
+  with_tool(() => {
+    expected = use_everywhere(straight)
+    expect expected.0.count(line => line.starts_with("Logged")) == 3
+    expect use_everywhere(names) == expected
   })
 }
 
