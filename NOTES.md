@@ -65,7 +65,8 @@
   since a line about it would be misread.
 - A species may begin with the word `insert`, and a line that's a catch of it is never an insertion.
   If one is called `insert 3 pike`, then `insert #3 pike 20 kept` inserts a pike.
-- A name in the trip's file is read as if it were typed, so its capitals and spaces don't matter.
+- A name in the trip's file is read as if it were typed, so its capitals, spaces and curly
+  apostrophes don't matter.
 - A trip file that's damaged, or that breaks the rules, is left alone.
 - If the trip's file is moved or deleted during a session, the session stops at the next line that
   needs it, and doesn't start a new trip.

@@ -71,7 +71,8 @@ A change that's made between sessions goes unnoticed.
 
 A limit that's left out doesn't apply. A species may have several slots, each of which includes both
 of its ends, and may be in several groups, which come after it. Lengths are in any one unit, with up
-to three decimals. Capitals don't matter, here or in what you type.
+to three decimals. Capitals don't matter, here or in what you type. In any name, even a saved one,
+’ and ‘ count as `'`, and are shown that way.
 
 A size line limits the kept fish of a species or a group, from an earlier line, that are longer than
 its length, so a fish of exactly 28 doesn't count above. A name may have several. A fish counts
@@ -145,8 +146,8 @@ A saved trip is checked against the rules whenever it's read, which is for every
   symbolic links, which lead to a trip or nowhere.
 - **Warning of changed entries.** Two open sessions take drawn turns, while earlier versions of the
   file are put back. Each has to warn just when it should, and otherwise act as a new session does.
-- **Matching names,** in the rules, your lines and a saved trip, despite capitals, odd spaces and
-  invisible characters.
+- **Matching names,** in the rules, your lines and a saved trip, despite capitals, odd spaces, curly
+  apostrophes and invisible characters.
 - **The prompt and the pager,** on a simulated terminal. test/pager.sh also runs real commands as
   the pager, which quit early, are missing, fail or are killed. It's skipped without GNU `env` and
   util-linux's `script`. Scrolling in `less` itself has only been tried by hand.

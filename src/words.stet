@@ -25,11 +25,12 @@ fn ends_a_line(char: Char) -> Bool {
   char is '\n' | '\r' | '\u{b}' | '\u{c}' | '\u{85}' | '\u{2028}' | '\u{2029}'
 }
 
-// Returns the one spelling of a name that's stored and compared: in lower case, with single spaces,
-// and without invisible characters.
+// Returns the one spelling of a name that's stored and compared: in lower case, with single spaces
+// and straight apostrophes, and without invisible characters.
 pub fn parse_name(text: Str) -> Text {
   visible = unicode.split_where(text, is_ignored).join("")
-  unicode.words(unicode.name_key(visible)).join(" ")
+  straight = visible.replace("’", "'").replace("‘", "'")
+  unicode.words(unicode.name_key(straight)).join(" ")
 }
 
 // A mark that changes the direction of text can reorder what's shown, so it's left to be refused.
