@@ -118,6 +118,8 @@ those that the session started with, since an open session doesn't notice an edi
   and cooler.
 - A saved trip's entries are accepted exactly when they're lawful. If they aren't, the first one to
   break a rule is blamed.
+- Opening a saved trip notices exactly when the entries that the session remembers are no longer its
+  beginning. Remembering what the session has saved, and printing the warning, are only tested.
 
 The compiler also checks that the program writes files only through the function that saves the trip.
 That doesn't cover what your pager does.

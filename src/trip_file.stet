@@ -60,6 +60,12 @@ pub fn TripFile.take_outside_change(edit self) -> Bool { replace(edit @has_chang
 // A trip that has no file yet has no entries. One that has lost its file, or whose link leads to
 // none, mustn't pass for that, since the angler still has its fish.
 fn TripFile.open(edit self, contents: [u8]?) -> Ledger {
+  // No entry that was seen is lost, changed or moved unnoticed, and new ones raise no alarm.
+  claim if succeeds {
+    is_intact = every index, entry in old @seen { result.entries.get(index) == entry }
+    @has_changed_outside == (old @has_changed_outside or not is_intact) and @seen == result.entries
+  }
+
   if contents is none and @has_existed { fail Unusable.gone }
   if contents is none and @is_link() { fail Unusable.broken_link }
   ledger = if contents is some(saved) { decode(saved, @rules) } else { Ledger.new(@rules) }
