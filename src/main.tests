@@ -1,5 +1,4 @@
 // These tests run the real main on a simulated machine.
-import arrays
 import exec { Script }
 import file_details
 import io
@@ -1320,7 +1319,7 @@ table Apostrophe | written: Str {
 const name_pieces: List<Text> = ["", "o", "Dé", " x ", "\u{301}"]
 
 // Uses a name wherever one can go, and returns what's printed and what's saved.
-fn use_everywhere(names: [Text; 8]) -> (List<Text>, Text) {
+fn use_everywhere(names: [Text]) -> (List<Text>, Text) {
   rules = """
     species {names[0]}: daily 3
     group all {names[1]} = {names[2]}: possession 3
@@ -1343,9 +1342,10 @@ test "a name means and shows the same, whichever apostrophes each use of it has"
   pieces: [u8; 2],
   shapes: [[Apostrophe; 2]; 8],
 ) with scenarios {
-  [middle, end] = arrays.map(pieces, piece => name_pieces[Int(piece) % name_pieces.size])
-  names = arrays.map(shapes, shape => "{shape[0].written}{middle}{shape[1].written}{end}")
-  straight = arrays.map(shapes, _ => "'{middle}'{end}")
+  middle = name_pieces[Int(pieces[0]) % name_pieces.size]
+  end = name_pieces[Int(pieces[1]) % name_pieces.size]
+  names = shapes.map(shape => "{shape[0].written}{middle}{shape[1].written}{end}")
+  straight = shapes.map(_ => "'{middle}'{end}")
   with_tool(() => {
     expected = use_everywhere(straight)
     expect expected.0.count(line => line.starts_with("Logged")) == 3
