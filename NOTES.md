@@ -1,11 +1,5 @@
 # Notes
 
-## Open questions about the spec
-- Should a trip whose folder is missing stop the program too? Only the trip's own name is checked
-  for a link that leads nowhere. If `trips` is such a link, `trips/june.json` still shows day 1,
-  though the first entry can't be saved and stops the session. To tell, the program would need to
-  look at the folders above the trip, which package.stet doesn't allow.
-
 ## What must always hold
 1. I'm never over a daily or possession limit, for a species, a group or a size, after any line.
 2. A fish inside a protected slot is never logged as kept.

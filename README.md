@@ -84,6 +84,14 @@ saved trip. A group may have such a name. Other slips can't be told from what's 
 file against the regulations. A slot that's left out protects nothing, and `species walleye, sauger`
 is one species with a comma in its name, which limits neither fish.
 
+## Known limits
+- A forgotten fish and the meal that it became can't be inserted in either order if possession has
+  been full since. The way round is to fix a later catch to `released`, insert both, and fix it back.
+- A trip with two hard links becomes two trips at the first save.
+- The prompt drops a typed byte that isn't UTF-8, so on a Latin-1 terminal `19½` is logged as 19.
+- A trip whose folder is missing, or is a broken link, shows day 1, and its first entry stops the
+  program with exit code 2.
+
 ## What's proved
 These hold for any rules and entries, however the trip has been changed or reopened. "The rules" are
 those that the session started with, since an open session doesn't notice an edit to their file.
