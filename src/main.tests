@@ -2,26 +2,14 @@
 import exec { Script }
 import file_details
 import io
-import extra/tui
 import server/scenarios {
-  HostProcess, becomes_true, start_command, CommandResult, check_all_or_nothing, check_concurrent,
-  power_loss, read_file, remove_file, run_command, write_file,
+  CommandResult, HostProcess, check_all_or_nothing, check_concurrent, power_loss, read_file,
+  remove_file, run_command, start_command, write_file,
 }
 import ./model { DrawnSeason, DrawnSizes, Ending, Model, Step }
-
-const season = """
-  species walleye: daily 2, possession 3, slot 19.5-28
-  species sauger: daily 3, possession 6
-  group both = walleye + sauger: daily 3, possession 5
-  """
-
-fn with_tool(scene: fn()) {
-  scenarios.run(main, autostart: false, files: [("rules", season)], scene)
-}
-
-fn fatal(message: Str) -> CommandResult {
-  CommandResult { exit_code: 2, stderr: "catch-ledger: {message}\n" }
-}
+import ./end_to_end/pane { pasted, press, screen, start_at_terminal }
+import ./end_to_end/saved { one_walleye, saved_text, saved_trip }
+import ./end_to_end/tool { answers, expect_session, fatal, season, send, with_tool, without_rows }
 
 test "rules that can't be used stop the program" with scenarios {
   with_tool(() => {
@@ -34,14 +22,6 @@ test "rules that can't be used stop the program" with scenarios {
     write_file("rules", "species pike: daily three")
     expect run_command("rules trip") == fatal("line 1 of the rules: 'three' isn't a number of fish")
   })
-}
-
-// Types the lines, and returns the lines of the answers.
-fn answers(input: Str) -> List<Text> {
-  result = run_command("rules trip", input: input)
-  expect result.stderr == ""
-  expect result.exit_code == if result.stdout.contains("Refused") { 1 } else { 0 }
-  result.stdout.lines().map(line => copy line)
 }
 
 test "each line is answered with what remains" with scenarios {
@@ -107,7 +87,7 @@ test "lines are answered one by one, however they end" with scenarios {
   ending = each(Ending.all)
   input = ["sauger 12 kept", "fix 1", "next day", "quit", "next day"].join(ending.written)
   with_tool(() => {
-    expect answers(input).filter(line => not line.starts_with(" "))
+    expect without_rows(answers(input))
       == ["Logged #1: sauger 12 kept", "#1 is: sauger 12 kept", "Logged #2: next day", "Day 2"]
   })
 }
@@ -120,7 +100,7 @@ test "a byte that isn't UTF-8 spoils only its own line, when lines end in CR" wi
   with_tool(() => {
     result = run_command("rules trip", input: input)
     expect result.exit_code == 1
-    expect result.stdout.lines().filter(line => not line.starts_with(" ")) == [
+    expect without_rows(result.stdout.lines().map(line => copy line)) == [
       "Logged #1: walleye 15 kept",
       "Refused: that line isn't UTF-8 text.",
       "Logged #2: walleye 16 kept",
@@ -193,8 +173,6 @@ test "a species that was pasted with a soft hyphen or a zero-width space can be 
     expect answers("pike 25 kept")[0] == "Logged #2: pike 25 kept"
   })
 }
-
-const one_walleye = `{"entries":[{"caught":{"species":"walleye","length":17.500,"fate":"kept"}}]}`
 
 test "the trip goes on in a later session, and a refusal leaves its file alone" with scenarios {
   with_tool(() => {
@@ -383,7 +361,7 @@ test "earlier entries can be fixed and deleted, within the rules" with scenarios
     fix 0 next day
     """
   with_tool(() => {
-    expect answers(input).filter(line => not line.starts_with(" "))[3..] == [
+    expect without_rows(answers(input))[3..] == [
       "Refused: #1, walleye 25 kept, would break a rule: the slot protects walleye from 19.5 to 28.",
       "Fixed #1: walleye 16 kept (it was walleye 15 kept)",
       "Day 1",
@@ -438,11 +416,6 @@ test "the cooler lists its fish by length, and a count takes the shortest at tha
   })
 }
 
-// The first line of each answer, and the rest of those that have no rows.
-fn without_rows(input: Str) -> List<Text> {
-  answers(input).filter(line => not line.contains(" today "))
-}
-
 test "a fish can be eaten or given away by its length, if it's in the cooler" with scenarios {
   input = """
     ate pike 30
@@ -458,7 +431,7 @@ test "a fish can be eaten or given away by its length, if it's in the cooler" wi
   with_tool(() => {
     write_file("rules", "species pike: no limit\nspecies perch: no limit")
     _ = answers("perch 10 kept\nperch 9.5 kept\nperch 10 kept\npike 24 kept\npike 30 released")
-    expect without_rows(input) == [
+    expect without_rows(answers(input)) == [
       "Refused: you have no pike of 30 in possession.",
       "Logged #6: ate 1 perch",
       "Logged #7: perch 8 kept",
@@ -470,7 +443,7 @@ test "a fish can be eaten or given away by its length, if it's in the cooler" wi
       "In the cooler",
       "  perch: 8, 10",
     ]
-    expect without_rows("fix 8\nfix 4 pike 25 kept") == [
+    expect without_rows(answers("fix 8\nfix 4 pike 25 kept")) == [
       "#8 is: gave perch 10",
       "Refused: #9, ate pike 24, would break a rule: you have no pike of 24 in possession.",
     ]
@@ -487,13 +460,6 @@ test "a saved trip that eats a fish that it never kept isn't opened" with scenar
         + "you have no walleye of 17 in possession"
     )
   })
-}
-
-// The lines that begin with "> " are typed, and the others are all that's printed.
-fn expect_session(transcript: Str) {
-  typed = transcript.lines().filter_map(line => line.strip_prefix("> "))
-  expect answers(typed.join("\n")).join("\n")
-    == transcript.lines().filter(line => not line.starts_with("> ")).join("\n")
 }
 
 test "a size limit holds for the day and in possession, over two sessions" with scenarios {
@@ -725,8 +691,6 @@ test "a correction is checked against size limits and named lengths" with scenar
     expect_session(session)
   })
 }
-
-fn saved_trip(entries: [Str]) -> Text { `{"entries":[` + entries.join(",") + "]}" }
 
 test "a trip from before size limits opens under one that it obeys" with scenarios {
   entries = [
@@ -1211,7 +1175,7 @@ test "a species whose name begins with insert can still be caught" with scenario
   with_tool(() => {
     names = ["pike", "insert", "insert 1 pike"]
     write_file("rules", names.map(name => "species {name}: no limit").join("\n"))
-    expect without_rows(input) == [
+    expect without_rows(answers(input)) == [
       "Logged #1: insert 20 kept",
       "Logged #2: insert 1 pike 21 kept",
       "Refused: a length is a number above 0, with at most three decimals, such as 17.5.",
@@ -1353,24 +1317,6 @@ test "a name means and shows the same, whichever apostrophes each use of it has"
   })
 }
 
-fn screen(app: HostProcess) -> Text {
-  var pane = tui.Pane.new(80, 24, 0)
-  _ = pane.push(app.terminal_output().bytes)
-  pane.frame(0).text()
-}
-
-// Types the keys, and waits for the screen to show the text.
-fn press(app: HostProcess, keys: Str, expected: Str) {
-  app.type_text(keys)
-  expect becomes_true(1s, () => screen(app).contains(expected))
-}
-
-fn start_at_terminal(settings: Str = "") -> HostProcess {
-  app = start_command("{settings} rules trip", has_terminal: true)
-  press(app, "", "or 'help'.\n>")
-  app
-}
-
 const up = "\u{1b}[A"
 const erase_word = "\u{17}"
 
@@ -1403,8 +1349,6 @@ test "Ctrl-C drops the line, and a paste is taken a line at a time" with scenari
     expect answers("status")[0] == "Day 2"
   })
 }
-
-fn pasted(lines: [Str]) -> Text { "\u{1b}[200~{lines.join("\r")}\u{1b}[201~" }
 
 test "an entry that was brought back and then deleted isn't put in place of the next one"
     with scenarios {
@@ -1589,14 +1533,6 @@ test "an open pager doesn't hold up another session" with scenarios {
 
 const warning = "Warning: earlier entries have changed outside this session. Check the ledger.\n"
 
-// Sends the bytes down a pipe that stays open, and returns what's printed for them.
-fn send(app: HostProcess, bytes: [u8]) -> Text {
-  before = app.stdout().size
-  app.type_bytes(bytes)
-  scenarios.wait(1s)
-  app.stdout()[before..]
-}
-
 test "a session warns once if an older copy replaces its trip, and carries on from that copy"
     with scenarios {
   with_tool(() => {
@@ -1647,8 +1583,6 @@ table Request | line: Str              | uses_trip: Bool {
 
 // `restore` puts back any version that the trip's file has had.
 type Turn = first(Request) | second(Request) | restore(version: u8)
-
-fn saved_text() -> Text { read_file("trip") else panic("the trip was saved") }
 
 // The saved entries, as a new session lists them.
 fn saved_entries() -> List<Text> {
