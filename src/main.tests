@@ -15,11 +15,13 @@ test "rules that can't be used stop the program" with scenarios {
   with_tool(() => {
     expect run_command("rules trip") == CommandResult {}
     expect run_command("x trip") == fatal("can't read the rules: \"x\": no such file or folder")
+  })
 
-    write_file("rules", "")
+  with_tool("", () => {
     expect run_command("rules trip") == fatal("the rules name no species")
+  })
 
-    write_file("rules", "species pike: daily three")
+  with_tool("species pike: daily three", () => {
     expect run_command("rules trip") == fatal("line 1 of the rules: 'three' isn't a number of fish")
   })
 }
@@ -158,8 +160,7 @@ test "one input may mix its line endings" with scenarios {
     In the cooler
       walleye: 17, 18
     """
-  with_tool(() => {
-    write_file("rules", "species walleye: daily 4, possession 8, slot 19.5-28\n")
+  with_tool("species walleye: daily 4, possession 8, slot 19.5-28\n", () => {
     expect answers(input).join("\n") == output
     expect_session(later)
   })
@@ -167,8 +168,7 @@ test "one input may mix its line endings" with scenarios {
 
 test "a species that was pasted with a soft hyphen or a zero-width space can be typed"
     with scenarios {
-  with_tool(() => {
-    write_file("rules", "species wall\u{ad}eye: daily 2\nspecies pike\u{200b}: daily 2")
+  with_tool("species wall\u{ad}eye: daily 2\nspecies pike\u{200b}: daily 2", () => {
     expect answers("walleye 15 kept")[0] == "Logged #1: walleye 15 kept"
     expect answers("pike 25 kept")[0] == "Logged #2: pike 25 kept"
   })
@@ -201,9 +201,8 @@ test "a damaged trip stops the program, and isn't overwritten" with scenarios {
 }
 
 test "a trip isn't opened under rules that it breaks" with scenarios {
-  with_tool(() => {
+  with_tool("species walleye: slot 17-18", () => {
     write_file("trip", one_walleye)
-    write_file("rules", "species walleye: slot 17-18")
     expect run_command("rules trip") == fatal(
       "these rules don't fit the saved trip, since #1, walleye 17.5 kept, would break a rule: "
         + "the slot protects walleye from 17 to 18"
@@ -224,8 +223,7 @@ test "a trip with a misspelt species isn't opened, and isn't overwritten" with s
 }
 
 test "a trip that was saved with a no-break space in a name still opens" with scenarios {
-  with_tool(() => {
-    write_file("rules", "species lake\u{a0}trout: daily 1")
+  with_tool("species lake\u{a0}trout: daily 1", () => {
     write_file("trip", one_walleye.replace("walleye", "lake\u{a0}trout"))
     expect answers("lake trout 20 kept")[0] == "Refused: the daily limit for lake trout is 1."
   })
@@ -400,8 +398,7 @@ test "the ledger shows the whole trip, by day" with scenarios {
 
 test "the cooler lists its fish by length, and a count takes the shortest at that point"
     with scenarios {
-  with_tool(() => {
-    write_file("rules", "species pike: no limit\nspecies perch: no limit")
+  with_tool("species pike: no limit\nspecies perch: no limit", () => {
     expect answers("cooler") == ["The cooler is empty."]
 
     _ = answers("perch 10 kept\nperch 9.50 kept\nperch 10 kept\npike 24 kept\npike 30 released")
@@ -428,8 +425,7 @@ test "a fish can be eaten or given away by its length, if it's in the cooler" wi
     ate pike 24
     cooler
     """
-  with_tool(() => {
-    write_file("rules", "species pike: no limit\nspecies perch: no limit")
+  with_tool("species pike: no limit\nspecies perch: no limit", () => {
     _ = answers("perch 10 kept\nperch 9.5 kept\nperch 10 kept\npike 24 kept\npike 30 released")
     expect without_rows(answers(input)) == [
       "Refused: you have no pike of 30 in possession.",
@@ -576,8 +572,7 @@ test "a size limit holds for the day and in possession, over two sessions" with 
       walleye          today 1 of 4, 3 left  possession 2 of 8, 6 left  may keep 3
       walleye over 28  today 1 of 1, 0 left  possession 2 of 2, 0 left
     """
-  with_tool(() => {
-    write_file("rules", rules)
+  with_tool(rules, () => {
     expect_session(first)
     expect_session(second)
   })
@@ -633,10 +628,7 @@ test "a size limit counts toward may keep only if slots protect all the smaller 
       lake trout: 31
       brook trout: 20, 21
     """
-  with_tool(() => {
-    write_file("rules", rules)
-    expect_session(session)
-  })
+  with_tool(rules, () => expect_session(session))
 }
 
 test "a correction is checked against size limits and named lengths" with scenarios {
@@ -686,10 +678,7 @@ test "a correction is checked against size limits and named lengths" with scenar
     In the cooler
       walleye: 17, 30
     """
-  with_tool(() => {
-    write_file("rules", rules)
-    expect_session(session)
-  })
+  with_tool(rules, () => expect_session(session))
 }
 
 test "a trip from before size limits opens under one that it obeys" with scenarios {
@@ -724,8 +713,7 @@ test "a trip from before size limits opens under one that it obeys" with scenari
     In the cooler
       walleye: 17, 30
     """
-  with_tool(() => {
-    write_file("rules", rules)
+  with_tool(rules, () => {
     write_file("trip", saved_trip(entries))
     expect_session(session)
   })
@@ -737,11 +725,7 @@ test "a trip that was ever over a size limit isn't opened" with scenarios {
     `{"caught":{"species":"walleye","length":30.000,"fate":"kept"}}`,
     `{"removed":{"species":"walleye","count":2,"disposal":"ate"}}`,
   ]
-  with_tool(() => {
-    write_file(
-      "rules",
-      "species walleye: daily 4, possession 8\nsize walleye over 28: possession 1",
-    )
+  with_tool("species walleye: daily 4, possession 8\nsize walleye over 28: possession 1", () => {
     write_file("trip", saved_trip(entries))
     expect run_command("rules trip", input: "status") == fatal(
       "these rules don't fit the saved trip, since #2, walleye 30 kept, would break a rule: "
@@ -757,8 +741,7 @@ test "a repeated size line stops the program" with scenarios {
     size walleye over 20: daily 2
     size Walleye over 28.0: possession 2
     """
-  with_tool(() => {
-    write_file("rules", rules)
+  with_tool(rules, () => {
     expect run_command("rules trip", input: "status")
       == fatal("line 4 of the rules: 'walleye over 28' already has a rule")
   })
@@ -771,8 +754,7 @@ test "a size limit that's written as a species stops the program, even for a sav
     ("species Lake Trout  OVER 30.50 : daily 1\nspecies lake trout: daily 2\n", 1),
   )
   saved = each<Text?>(none, one_walleye, one_walleye.replace("walleye", "walleye over 28"))
-  with_tool(() => {
-    write_file("rules", rules)
+  with_tool(rules, () => {
     if saved is some(text) { write_file("trip", text) }
     expect run_command("rules trip", input: "walleye 29 kept\nwalleye 30 kept\n") == fatal(
       "line {number} of the rules: a species can't end with 'over' and a length; "
@@ -803,10 +785,7 @@ test "a species may have over elsewhere in its name, and a group may be named li
       walleye over 28     today 0 of 3, 3 left  possession 0, no limit
       walleye over 28     today 0 of 1, 1 left  possession 0, no limit
     """
-  with_tool(() => {
-    write_file("rules", rules)
-    expect_session(session)
-  })
+  with_tool(rules, () => expect_session(session))
 }
 
 const walleye_season = """
@@ -915,8 +894,7 @@ test "yesterday's fish goes in though today's bag is full, and is saved" with sc
       walleye/sauger   today 4 of 6, 2 left  possession 6 of 12, 6 left
       walleye over 28  today 0 of 1, 1 left  possession 0 of 2, 2 left
     """
-  with_tool(() => {
-    write_file("rules", walleye_season)
+  with_tool(walleye_season, () => {
     expect_session(first)
     expect_session(second)
   })
@@ -971,10 +949,7 @@ test "an inserted next day splits the day" with scenarios {
       walleye/sauger   today 2 of 6, 4 left  possession 4 of 12, 8 left
       walleye over 28  today 1 of 1, 0 left  possession 2 of 2, 0 left
     """
-  with_tool(() => {
-    write_file("rules", walleye_season)
-    expect_session(session)
-  })
+  with_tool(walleye_season, () => expect_session(session))
 }
 
 test "an inserted count takes the shortest fish that was held then" with scenarios {
@@ -1027,10 +1002,7 @@ test "an inserted count takes the shortest fish that was held then" with scenari
     In the cooler
       walleye: 14, 18
     """
-  with_tool(() => {
-    write_file("rules", walleye_season)
-    expect_session(session)
-  })
+  with_tool(walleye_season, () => expect_session(session))
 }
 
 test "an insertion is refused if it would have been then" with scenarios {
@@ -1086,10 +1058,7 @@ test "an insertion is refused if it would have been then" with scenarios {
       walleye/sauger   today 1 of 6, 5 left  possession 2 of 12, 10 left
       walleye over 28  today 0 of 1, 1 left  possession 1 of 2, 1 left
     """
-  with_tool(() => {
-    write_file("rules", walleye_season)
-    expect_session(session)
-  })
+  with_tool(walleye_season, () => expect_session(session))
 }
 
 test "an insertion needs an entry, and the number of one in the ledger" with scenarios {
@@ -1120,10 +1089,7 @@ test "an insertion needs an entry, and the number of one in the ledger" with sce
       walleye/sauger   today 1 of 6, 5 left  possession 1 of 12, 11 left
       walleye over 28  today 0 of 1, 1 left  possession 0 of 2, 2 left
     """
-  with_tool(() => {
-    write_file("rules", walleye_season)
-    expect_session(session)
-  })
+  with_tool(walleye_season, () => expect_session(session))
 }
 
 test "an insertion that would make a later entry break a rule is refused, and names that entry"
@@ -1172,9 +1138,8 @@ test "a species whose name begins with insert can still be caught" with scenario
     insert #1 pike 22 kept
     insert 1 insert 23 kept
     """
-  with_tool(() => {
-    names = ["pike", "insert", "insert 1 pike"]
-    write_file("rules", names.map(name => "species {name}: no limit").join("\n"))
+  rules = ["pike", "insert", "insert 1 pike"].map(name => "species {name}: no limit").join("\n")
+  with_tool(rules, () => {
     expect without_rows(answers(input)) == [
       "Logged #1: insert 20 kept",
       "Logged #2: insert 1 pike 21 kept",
@@ -1230,10 +1195,7 @@ test "curly apostrophes count as straight ones, in the rules and in typed lines"
       omble d'amérique: 12
       'o'io: 14
     """
-  with_tool(() => {
-    write_file("rules", rules)
-    expect_session(session)
-  })
+  with_tool(rules, () => expect_session(session))
 }
 
 test "a trip that was saved with curly apostrophes still opens, and its fish count" with scenarios {
@@ -1259,16 +1221,14 @@ test "a trip that was saved with curly apostrophes still opens, and its fish cou
     What remains
       omble d'amérique  today 3 of 3, 0 left  possession 2, no limit  may keep 0
     """
-  with_tool(() => {
-    write_file("rules", "species omble d’Amérique: daily 3\n")
+  with_tool("species omble d’Amérique: daily 3\n", () => {
     write_file("trip", saved_trip(entries))
     expect_session(session)
   })
 }
 
 test "two species can't differ only in an apostrophe" with scenarios {
-  with_tool(() => {
-    write_file("rules", "species omble d’Amérique: daily 4\nspecies omble d'Amérique: daily 2\n")
+  with_tool("species omble d’Amérique: daily 4\nspecies omble d'Amérique: daily 2\n", () => {
     expect run_command("rules trip", input: "status")
       == fatal("line 2 of the rules: 'omble d'amérique' already has a rule")
   })
@@ -1297,9 +1257,14 @@ fn use_everywhere(names: [Text]) -> (List<Text>, Text) {
     unknown {names[5]} 9 kept
     ledger
     """
-  write_file("rules", rules)
-  write_file("trip", one_walleye.replace("walleye", names[7]))
-  (answers(input), saved_text())
+  var printed = List<Text>(), saved = ""
+  with_tool(rules, () => {
+    write_file("trip", one_walleye.replace("walleye", names[7]))
+    printed = answers(input)
+    saved = saved_text()
+  })
+
+  (printed, saved)
 }
 
 test "a name means and shows the same, whichever apostrophes each use of it has" (
@@ -1310,11 +1275,9 @@ test "a name means and shows the same, whichever apostrophes each use of it has"
   end = name_pieces[Int(pieces[1]) % name_pieces.size]
   names = shapes.map(shape => "{shape[0].written}{middle}{shape[1].written}{end}")
   straight = shapes.map(_ => "'{middle}'{end}")
-  with_tool(() => {
-    expected = use_everywhere(straight)
-    expect expected.0.count(line => line.starts_with("Logged")) == 3
-    expect use_everywhere(names) == expected
-  })
+  expected = use_everywhere(straight)
+  expect expected.0.count(line => line.starts_with("Logged")) == 3
+  expect use_everywhere(names) == expected
 }
 
 const up = "\u{1b}[A"
@@ -1697,8 +1660,7 @@ test "a byte that isn't UTF-8 spoils only its own line of a paste" with scenario
 }
 
 fn check_against(expected: Model) {
-  with_tool(() => {
-    write_file("rules", expected.rules_text())
+  with_tool(expected.rules_text(), () => {
     expected.expect_answers(answers(expected.typed()))
     expected.expect_ledger(answers("ledger"))
   })

@@ -9,9 +9,10 @@ pub const season = """
   group both = walleye + sauger: daily 3, possession 5
   """
 
-// Runs the scene on a simulated machine that has the real main, and a file called "rules".
-pub fn with_tool(scene: fn()) {
-  scenarios.run(main.main, autostart: false, files: [("rules", season)], scene)
+// Runs the scene on a simulated machine that has the real main, and these rules in the file
+// "rules".
+pub fn with_tool(rules: Str = season, scene: fn()) {
+  scenarios.run(main.main, autostart: false, files: [("rules", rules)], scene)
 }
 
 // How the program ends when it can't go on.
