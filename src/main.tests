@@ -8,7 +8,9 @@ import server/scenarios {
 }
 import ./model { DrawnSeason, DrawnSizes, Ending, Model, Step }
 import ./end_to_end/pane { pasted, press, screen, start_at_terminal }
-import ./end_to_end/saved { one_walleye, saved_text, saved_trip }
+import ./end_to_end/saved {
+  ate, ate_one, kept, next_day, one_fish, one_walleye, saved_text, saved_trip,
+}
 import ./end_to_end/tool { answers, expect_session, fatal, season, send, with_tool, without_rows }
 
 test "rules that can't be used stop the program" with scenarios {
@@ -190,7 +192,7 @@ test "the trip goes on in a later session, and a refusal leaves its file alone" 
 
 test "a damaged trip stops the program, and isn't overwritten" with scenarios {
   with_tool(() => {
-    for damaged in ["", season, one_walleye[..30], one_walleye.replace("17.5", "-17.5")] {
+    for damaged in ["", season, one_walleye[..30], one_fish("walleye", -17.5)] {
       write_file("trip", damaged)
       result = run_command("rules trip", input: "next day")
       expect result.exit_code == 2 and result.stdout == ""
@@ -211,7 +213,7 @@ test "a trip isn't opened under rules that it breaks" with scenarios {
 }
 
 test "a trip with a misspelt species isn't opened, and isn't overwritten" with scenarios {
-  misspelt = one_walleye.replace("walleye", "waleye")
+  misspelt = one_fish("waleye")
   with_tool(() => {
     write_file("trip", misspelt)
     expect run_command("rules trip", input: "delete 1") == fatal(
@@ -224,7 +226,7 @@ test "a trip with a misspelt species isn't opened, and isn't overwritten" with s
 
 test "a trip that was saved with a no-break space in a name still opens" with scenarios {
   with_tool("species lake\u{a0}trout: daily 1", () => {
-    write_file("trip", one_walleye.replace("walleye", "lake\u{a0}trout"))
+    write_file("trip", one_fish("lake\u{a0}trout"))
     expect answers("lake trout 20 kept")[0] == "Refused: the daily limit for lake trout is 1."
   })
 }
@@ -448,9 +450,8 @@ test "a fish can be eaten or given away by its length, if it's in the cooler" wi
 }
 
 test "a saved trip that eats a fish that it never kept isn't opened" with scenarios {
-  eaten = `{"removed_one":{"species":"walleye","length":17.000,"disposal":"ate"}}`
   with_tool(() => {
-    write_file("trip", one_walleye.replace("]", ",{eaten}]"))
+    write_file("trip", saved_trip([kept("walleye", 17.5), ate_one("walleye", 17)]))
     expect run_command("rules trip") == fatal(
       "these rules don't fit the saved trip, since #2, ate walleye 17, would break a rule: "
         + "you have no walleye of 17 in possession"
@@ -682,12 +683,7 @@ test "a correction is checked against size limits and named lengths" with scenar
 }
 
 test "a trip from before size limits opens under one that it obeys" with scenarios {
-  entries = [
-    `{"caught":{"species":"walleye","length":29.000,"fate":"kept"}}`,
-    `{"caught":{"species":"walleye","length":17.000,"fate":"kept"}}`,
-    `{"removed":{"species":"walleye","count":1,"disposal":"ate"}}`,
-    `"next_day"`,
-  ]
+  trip = saved_trip([kept("walleye", 29), kept("walleye", 17), ate(1, "walleye"), next_day])
   rules = """
     species walleye: daily 4, possession 8
     size walleye over 28: possession 1
@@ -714,19 +710,15 @@ test "a trip from before size limits opens under one that it obeys" with scenari
       walleye: 17, 30
     """
   with_tool(rules, () => {
-    write_file("trip", saved_trip(entries))
+    write_file("trip", trip)
     expect_session(session)
   })
 }
 
 test "a trip that was ever over a size limit isn't opened" with scenarios {
-  entries = [
-    `{"caught":{"species":"walleye","length":29.000,"fate":"kept"}}`,
-    `{"caught":{"species":"walleye","length":30.000,"fate":"kept"}}`,
-    `{"removed":{"species":"walleye","count":2,"disposal":"ate"}}`,
-  ]
+  trip = saved_trip([kept("walleye", 29), kept("walleye", 30), ate(2, "walleye")])
   with_tool("species walleye: daily 4, possession 8\nsize walleye over 28: possession 1", () => {
-    write_file("trip", saved_trip(entries))
+    write_file("trip", trip)
     expect run_command("rules trip", input: "status") == fatal(
       "these rules don't fit the saved trip, since #2, walleye 30 kept, would break a rule: "
         + "the possession limit for walleye over 28 is 1"
@@ -753,7 +745,7 @@ test "a size limit that's written as a species stops the program, even for a sav
     ("species walleye: daily 4\nspecies walleye over 28: daily 1\n", 2),
     ("species Lake Trout  OVER 30.50 : daily 1\nspecies lake trout: daily 2\n", 1),
   )
-  saved = each<Text?>(none, one_walleye, one_walleye.replace("walleye", "walleye over 28"))
+  saved = each<Text?>(none, one_walleye, one_fish("walleye over 28"))
   with_tool(rules, () => {
     if saved is some(text) { write_file("trip", text) }
     expect run_command("rules trip", input: "walleye 29 kept\nwalleye 30 kept\n") == fatal(
@@ -1199,11 +1191,11 @@ test "curly apostrophes count as straight ones, in the rules and in typed lines"
 }
 
 test "a trip that was saved with curly apostrophes still opens, and its fish count" with scenarios {
-  entries = [
-    `{"caught":{"species":"omble d’amérique","length":12.000,"fate":"kept"}}`,
-    `{"caught":{"species":"omble d’amérique","length":14.000,"fate":"kept"}}`,
-    `{"removed":{"species":"omble d’amérique","count":1,"disposal":"ate"}}`,
-  ]
+  trip = saved_trip([
+    kept("omble d’amérique", 12),
+    kept("omble d’amérique", 14),
+    ate(1, "omble d’amérique"),
+  ])
   session = """
     > omble d'Amérique 15 kept
     Logged #4: omble d'amérique 15 kept
@@ -1222,7 +1214,7 @@ test "a trip that was saved with curly apostrophes still opens, and its fish cou
       omble d'amérique  today 3 of 3, 0 left  possession 2, no limit  may keep 0
     """
   with_tool("species omble d’Amérique: daily 3\n", () => {
-    write_file("trip", saved_trip(entries))
+    write_file("trip", trip)
     expect_session(session)
   })
 }
@@ -1259,7 +1251,7 @@ fn use_everywhere(names: [Text]) -> (List<Text>, Text) {
     """
   var printed = List<Text>(), saved = ""
   with_tool(rules, () => {
-    write_file("trip", one_walleye.replace("walleye", names[7]))
+    write_file("trip", one_fish(names[7]))
     printed = answers(input)
     saved = saved_text()
   })
@@ -1367,7 +1359,7 @@ test "a line that was answered outlasts a power cut in the same session" with sc
 }
 
 test "a trip that's spoiled during a session stops it, and isn't overwritten" with scenarios {
-  spoiled = each("", one_walleye.replace("17.5", "22.5"), one_walleye.replace("walleye", "waleye"))
+  spoiled = each("", one_fish("walleye", 22.5), one_fish("waleye"))
   with_tool(() => {
     app = start_at_terminal()
     press(app, "sauger 12 kept\r", "Logged #1")
