@@ -6,12 +6,16 @@ import server/scenarios {
   CommandResult, HostProcess, check_all_or_nothing, check_concurrent, power_loss, read_file,
   remove_file, run_command, start_command, write_file,
 }
-import ./model { DrawnSeason, DrawnSizes, Ending, Model, Step }
-import ./end_to_end/pane { pasted, press, screen, start_at_terminal }
-import ./end_to_end/saved {
+import ./endings { Ending }
+import ./model { DrawnSeason, DrawnSizes, Model, Step }
+import ./end_to_end/helpers/pane { pasted, press, screen, start_at_terminal }
+import ./end_to_end/helpers/requests { Request }
+import ./end_to_end/helpers/saved {
   ate, ate_one, kept, next_day, one_fish, one_walleye, saved_text, saved_trip,
 }
-import ./end_to_end/tool { answers, expect_session, fatal, season, send, with_tool, without_rows }
+import ./end_to_end/helpers/tool {
+  answers, expect_session, fatal, season, send, warning, with_tool, without_rows,
+}
 
 test "rules that can't be used stop the program" with scenarios {
   with_tool(() => {
@@ -1486,8 +1490,6 @@ test "an open pager doesn't hold up another session" with scenarios {
   })
 }
 
-const warning = "Warning: earlier entries have changed outside this session. Check the ledger.\n"
-
 test "a session warns once if an older copy replaces its trip, and carries on from that copy"
     with scenarios {
   with_tool(() => {
@@ -1516,24 +1518,6 @@ test "the warning is on the screen before the pager opens, and isn't paged" with
     expect_to_go_on(app)
     expect screen(app).count("Warning") == 1
   })
-}
-
-table Request | line: Str              | uses_trip: Bool {
-  keep        | "sauger 12 kept"       | true
-  release     | "walleye 22 released"  | true
-  eat         | "ate 1 sauger"         | true
-  sleep       | "next day"             | true
-  in_slot     | "walleye 22 kept"      | true
-  fix         | "fix 1 sauger 13 kept" | true
-  recall      | "fix 2"                | true
-  insert      | "insert 2 next day"    | true
-  delete      | "delete 1"             | true
-  delete_late | "delete 3"             | true
-  status      | "status"               | true
-  cooler      | "cooler"               | true
-  ledger      | "ledger"               | true
-  help        | "help"                 | false
-  misread     | "walleye"              | false
 }
 
 // `restore` puts back any version that the trip's file has had.

@@ -7,18 +7,6 @@ pub table Kind | written: Str {
   rock_bass    | "rock bass"
 }
 
-// Everything that Unicode says ends a line.
-pub table Ending      | written: Str {
-  lf                  | "\n"
-  crlf                | "\r\n"
-  cr                  | "\r"
-  vertical_tab        | "\u{b}"
-  form_feed           | "\u{c}"
-  next_line           | "\u{85}"
-  line_separator      | "\u{2028}"
-  paragraph_separator | "\u{2029}"
-}
-
 type Inches = Int where 11 <= it <= 16
 type Halves = Int where 21 <= it <= 33  // from below any Inches to above them all
 type Few = Int where 1 <= it <= 2

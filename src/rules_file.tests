@@ -1,4 +1,4 @@
-import ./model { Ending }
+import ./endings { Ending }
 import ./rules { Length, Scope }
 
 test "species, slots and groups are read" {

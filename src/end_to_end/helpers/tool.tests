@@ -1,6 +1,6 @@
 // Helpers that run the program, send it lines and read its answers.
 import server/scenarios { CommandResult, HostProcess, run_command }
-import ../main
+import ../../main
 
 // The rules of a test that gives none of its own.
 pub const season = """
@@ -47,3 +47,6 @@ pub fn send(app: HostProcess, bytes: [u8]) -> Text {
   scenarios.wait(1s)
   app.stdout()[before..]
 }
+
+pub const warning =
+  "Warning: earlier entries have changed outside this session. Check the ledger.\n"
