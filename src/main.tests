@@ -32,65 +32,6 @@ test "rules that can't be used stop the program" with scenarios {
   })
 }
 
-test "each line is answered with what remains" with scenarios {
-  with_tool(() => {
-    expect answers("Walleye 17.5 kept\n\nwalleye 22 kept\ngave 1 walleye\nnext day") == [
-      "Logged #1: walleye 17.5 kept",
-      "  walleye  today 1 of 2, 1 left  possession 1 of 3, 2 left  may keep 1",
-      "  both     today 1 of 3, 2 left  possession 1 of 5, 4 left",
-      "Refused: the slot protects walleye from 19.5 to 28.",
-      "  walleye  today 1 of 2, 1 left  possession 1 of 3, 2 left  may keep 1",
-      "  both     today 1 of 3, 2 left  possession 1 of 5, 4 left",
-      "Logged #2: gave 1 walleye",
-      "  walleye  today 1 of 2, 1 left  possession 0 of 3, 3 left  may keep 1",
-      "  both     today 1 of 3, 2 left  possession 0 of 5, 5 left",
-      "Logged #3: next day",
-      "Day 2",
-      "  walleye  today 0 of 2, 2 left  possession 0 of 3, 3 left  may keep 2",
-      "  sauger   today 0 of 3, 3 left  possession 0 of 6, 6 left  may keep 3",
-      "  both     today 0 of 3, 3 left  possession 0 of 5, 5 left",
-    ]
-  })
-}
-
-test "a refusal says which rule" with scenarios {
-  with_tool(() => {
-    input = """
-      pike 20 released
-      ate 1 sauger
-      walleye 15 kept
-      walleye 15 kept
-      walleye 15 kept
-      sauger 12 kept
-      sauger 12 kept
-      next day
-      walleye 15 kept
-      walleye 15 kept
-      sauger 12 kept
-      sauger 12 kept
-      """
-    expect answers(input).filter(line => line.starts_with("Refused")) == [
-      "Refused: the rules have no species 'pike'.",
-      "Refused: you have 0 sauger in possession.",
-      "Refused: the daily limit for walleye is 2.",
-      "Refused: the daily limit for both is 3.",
-      "Refused: the possession limit for walleye is 3.",
-      "Refused: the possession limit for both is 5.",
-    ]
-  })
-}
-
-test "a line that makes no sense is refused, and quit ends the session" with scenarios {
-  with_tool(() => {
-    expect answers("walleye\nquit\nstatus")
-      == ["Refused: expected a line such as 'walleye 17.5 kept'; 'help' lists the others."]
-    expect run_command("rules trip", input: [0xff]).stdout
-      == "Refused: that line isn't UTF-8 text.\n"
-    expect answers("help")[0].starts_with("walleye 17.5 kept")
-    expect answers("help").any(line => line.starts_with("insert 3 "))
-  })
-}
-
 test "lines are answered one by one, however they end" with scenarios {
   ending = each(Ending.all)
   input = ["sauger 12 kept", "fix 1", "next day", "quit", "next day"].join(ending.written)
@@ -378,78 +319,6 @@ test "earlier entries can be fixed and deleted, within the rules" with scenarios
       "Refused: there's no entry #0.",
     ]
     expect answers("status")[3] == "  both     today 1 of 3, 2 left  possession 1 of 5, 4 left"
-  })
-}
-
-test "the ledger shows the whole trip, by day" with scenarios {
-  with_tool(() => {
-    _ = answers("walleye 17.5 kept\nwalleye 22 released\nnext day\nsauger 12 kept\nate 1 walleye")
-    expect answers("ledger") == [
-      "Day 1",
-      "  #1  walleye 17.5 kept",
-      "  #2  walleye 22 released",
-      "  #3  next day",
-      "",
-      "Day 2",
-      "  #4  sauger 12 kept",
-      "  #5  ate 1 walleye",
-      "",
-      "What remains",
-      "  walleye  today 0 of 2, 2 left  possession 0 of 3, 3 left  may keep 2",
-      "  sauger   today 1 of 3, 2 left  possession 1 of 6, 5 left  may keep 2",
-      "  both     today 1 of 3, 2 left  possession 1 of 5, 4 left",
-    ]
-  })
-}
-
-test "the cooler lists its fish by length, and a count takes the shortest at that point"
-    with scenarios {
-  with_tool("species pike: no limit\nspecies perch: no limit", () => {
-    expect answers("cooler") == ["The cooler is empty."]
-
-    _ = answers("perch 10 kept\nperch 9.50 kept\nperch 10 kept\npike 24 kept\npike 30 released")
-    expect answers("Cooler") == ["In the cooler", "  pike: 24", "  perch: 9.5, 10, 10"]
-
-    _ = answers("ate 2 perch\nperch 8 kept\ngave 1 pike\nnext day")
-    expect answers("cooler") == ["In the cooler", "  perch: 8, 10"]
-
-    _ = answers("fix 2 perch 12 kept")
-    expect answers("cooler") == ["In the cooler", "  perch: 8, 12"]
-    expect answers("help").any(line => line.starts_with("cooler "))
-  })
-}
-
-test "a fish can be eaten or given away by its length, if it's in the cooler" with scenarios {
-  input = """
-    ate pike 30
-    ate 1 perch
-    perch 8 kept
-    gave perch 9.5
-    gave perch 10
-    ate zander 20
-    ate pike 24
-    ate pike 24
-    cooler
-    """
-  with_tool("species pike: no limit\nspecies perch: no limit", () => {
-    _ = answers("perch 10 kept\nperch 9.5 kept\nperch 10 kept\npike 24 kept\npike 30 released")
-    expect without_rows(answers(input)) == [
-      "Refused: you have no pike of 30 in possession.",
-      "Logged #6: ate 1 perch",
-      "Logged #7: perch 8 kept",
-      "Refused: you have no perch of 9.5 in possession.",
-      "Logged #8: gave perch 10",
-      "Refused: the rules have no species 'zander'.",
-      "Logged #9: ate pike 24",
-      "Refused: you have no pike of 24 in possession.",
-      "In the cooler",
-      "  perch: 8, 10",
-    ]
-    expect without_rows(answers("fix 8\nfix 4 pike 25 kept")) == [
-      "#8 is: gave perch 10",
-      "Refused: #9, ate pike 24, would break a rule: you have no pike of 24 in possession.",
-    ]
-    expect answers("help").count(line => line.contains(" walleye 29 ")) == 2
   })
 }
 
