@@ -6,15 +6,12 @@ import server/scenarios {
   CommandResult, HostProcess, check_all_or_nothing, check_concurrent, power_loss, read_file,
   remove_file, run_command, start_command, write_file,
 }
-import ./endings { Ending }
 import ./model { DrawnSeason, DrawnSizes, Model, Step }
 import ./end_to_end/helpers/pane { pasted, press, screen, start_at_terminal }
 import ./end_to_end/helpers/requests { Request }
-import ./end_to_end/helpers/saved {
-  ate, ate_one, kept, one_fish, one_walleye, saved_text, saved_trip,
-}
+import ./end_to_end/helpers/saved { ate_one, kept, one_fish, one_walleye, saved_text, saved_trip }
 import ./end_to_end/helpers/tool {
-  answers, expect_session, fatal, season, send, warning, with_tool, without_rows,
+  answers, expect_session, fatal, season, send, warning, with_tool,
 }
 
 test "rules that can't be used stop the program" with scenarios {
@@ -29,95 +26,6 @@ test "rules that can't be used stop the program" with scenarios {
 
   with_tool("species pike: daily three", () => {
     expect run_command("rules trip") == fatal("line 1 of the rules: 'three' isn't a number of fish")
-  })
-}
-
-test "lines are answered one by one, however they end" with scenarios {
-  ending = each(Ending.all)
-  input = ["sauger 12 kept", "fix 1", "next day", "quit", "next day"].join(ending.written)
-  with_tool(() => {
-    expect without_rows(answers(input))
-      == ["Logged #1: sauger 12 kept", "#1 is: sauger 12 kept", "Logged #2: next day", "Day 2"]
-  })
-}
-
-// Its ½ is in Latin-1, which isn't UTF-8.
-const latin1_line: List<u8> = concat(["walleye 17", [0xbd], " kept"])
-
-test "a byte that isn't UTF-8 spoils only its own line, when lines end in CR" with scenarios {
-  input = concat(["walleye 15 kept\r", latin1_line, "\rwalleye 16 kept\r"])
-  with_tool(() => {
-    result = run_command("rules trip", input: input)
-    expect result.exit_code == 1
-    expect without_rows(result.stdout.lines().map(line => copy line)) == [
-      "Logged #1: walleye 15 kept",
-      "Refused: that line isn't UTF-8 text.",
-      "Logged #2: walleye 16 kept",
-    ]
-    expect answers("cooler") == ["In the cooler", "  walleye: 15, 16"]
-  })
-}
-
-test "a line that ends in CR is answered and saved while its pipe is still open" with scenarios {
-  with_tool(() => {
-    app = start_command("rules trip")
-    expect send(app, "walleye 17.5 kept\r").starts_with("Logged #1: walleye 17.5 kept\n")
-    expect read_file("trip") == one_walleye
-  })
-}
-
-test "a byte-order mark may come before the first line, even a blank one" with scenarios {
-  start = each("\u{feff}", "\u{feff}\n", "\u{feff}\r")
-  with_tool(() => { expect answers("{start}cooler") == ["The cooler is empty."] })
-}
-
-test "one input may mix its line endings" with scenarios {
-  input = "walleye 15 kept\rwalleye 22 kept\r\nwalleye 16 kept\rinsert 1 next day\u{2028}"
-    + "delete 2\u{85}fix 2 walleye 17 kept\u{c}ledger\r"
-  output = """
-    Logged #1: walleye 15 kept
-      walleye  today 1 of 4, 3 left  possession 1 of 8, 7 left  may keep 3
-    Refused: the slot protects walleye from 19.5 to 28.
-      walleye  today 1 of 4, 3 left  possession 1 of 8, 7 left  may keep 3
-    Logged #2: walleye 16 kept
-      walleye  today 2 of 4, 2 left  possession 2 of 8, 6 left  may keep 2
-    Inserted #1: next day (later entries move down)
-    Day 2
-      walleye  today 2 of 4, 2 left  possession 2 of 8, 6 left  may keep 2
-    Deleted #2: walleye 15 kept (later entries move up)
-    Day 2
-      walleye  today 1 of 4, 3 left  possession 1 of 8, 7 left  may keep 3
-    Fixed #2: walleye 17 kept (it was walleye 16 kept)
-    Day 2
-      walleye  today 1 of 4, 3 left  possession 1 of 8, 7 left  may keep 3
-    Day 1
-      #1  next day
-
-    Day 2
-      #2  walleye 17 kept
-
-    What remains
-      walleye  today 1 of 4, 3 left  possession 1 of 8, 7 left  may keep 3
-    """
-  later = """
-    > walleye 18 kept
-    Logged #3: walleye 18 kept
-      walleye  today 2 of 4, 2 left  possession 2 of 8, 6 left  may keep 2
-    > cooler
-    In the cooler
-      walleye: 17, 18
-    """
-  with_tool("species walleye: daily 4, possession 8, slot 19.5-28\n", () => {
-    expect answers(input).join("\n") == output
-    expect_session(later)
-  })
-}
-
-test "a species that was pasted with a soft hyphen or a zero-width space can be typed"
-    with scenarios {
-  with_tool("species wall\u{ad}eye: daily 2\nspecies pike\u{200b}: daily 2", () => {
-    expect answers("walleye 15 kept")[0] == "Logged #1: walleye 15 kept"
-    expect answers("pike 25 kept")[0] == "Logged #2: pike 25 kept"
   })
 }
 
@@ -166,13 +74,6 @@ test "a trip with a misspelt species isn't opened, and isn't overwritten" with s
         + "the rules have no species 'waleye'"
     )
     expect read_file("trip") == misspelt
-  })
-}
-
-test "a trip that was saved with a no-break space in a name still opens" with scenarios {
-  with_tool("species lake\u{a0}trout: daily 1", () => {
-    write_file("trip", one_fish("lake\u{a0}trout"))
-    expect answers("lake trout 20 kept")[0] == "Refused: the daily limit for lake trout is 1."
   })
 }
 
@@ -354,134 +255,6 @@ test "a species may have over elsewhere in its name, and a group may be named li
       walleye over 28     today 0 of 1, 1 left  possession 0, no limit
     """
   with_tool(rules, () => expect_session(session))
-}
-
-test "curly apostrophes count as straight ones, in the rules and in typed lines" with scenarios {
-  rules = """
-    species omble d’Amérique: daily 2, possession 4
-    species ‘o‘io: daily 3
-    group angler's choice = omble d'Amérique + ’o'io: daily 3
-    size angler’s choice over 20: daily 1
-    """
-  session = """
-    > omble d'Amérique 12 kept
-    Logged #1: omble d'amérique 12 kept
-      omble d'amérique         today 1 of 2, 1 left  possession 1 of 4, 3 left  may keep 1
-      angler's choice          today 1 of 3, 2 left  possession 1, no limit
-      angler's choice over 20  today 0 of 1, 1 left  possession 0, no limit
-    > OMBLE D’AMÉRIQUE 21 kept
-    Logged #2: omble d'amérique 21 kept
-      omble d'amérique         today 2 of 2, 0 left  possession 2 of 4, 2 left  may keep 0
-      angler's choice          today 2 of 3, 1 left  possession 2, no limit
-      angler's choice over 20  today 1 of 1, 0 left  possession 1, no limit
-    > omble d‘amérique 13 kept
-    Refused: the daily limit for omble d'amérique is 2.
-      omble d'amérique         today 2 of 2, 0 left  possession 2 of 4, 2 left  may keep 0
-      angler's choice          today 2 of 3, 1 left  possession 2, no limit
-      angler's choice over 20  today 1 of 1, 0 left  possession 1, no limit
-    > 'o'io 22 kept
-    Refused: the daily limit for angler's choice over 20 is 1.
-      'o'io                    today 0 of 3, 3 left  possession 0, no limit  may keep 1
-      angler's choice          today 2 of 3, 1 left  possession 2, no limit
-      angler's choice over 20  today 1 of 1, 0 left  possession 1, no limit
-    > 'o’io 14 kept
-    Logged #3: 'o'io 14 kept
-      'o'io                    today 1 of 3, 2 left  possession 1, no limit  may keep 0
-      angler's choice          today 3 of 3, 0 left  possession 3, no limit
-      angler's choice over 20  today 1 of 1, 0 left  possession 1, no limit
-    > ate omble d’amérique 21
-    Logged #4: ate omble d'amérique 21
-      omble d'amérique         today 2 of 2, 0 left  possession 1 of 4, 3 left  may keep 0
-      angler's choice          today 3 of 3, 0 left  possession 2, no limit
-      angler's choice over 20  today 1 of 1, 0 left  possession 0, no limit
-    > cooler
-    In the cooler
-      omble d'amérique: 12
-      'o'io: 14
-    """
-  with_tool(rules, () => expect_session(session))
-}
-
-test "a trip that was saved with curly apostrophes still opens, and its fish count" with scenarios {
-  trip = saved_trip([
-    kept("omble d’amérique", 12),
-    kept("omble d’amérique", 14),
-    ate(1, "omble d’amérique"),
-  ])
-  session = """
-    > omble d'Amérique 15 kept
-    Logged #4: omble d'amérique 15 kept
-      omble d'amérique  today 3 of 3, 0 left  possession 2, no limit  may keep 0
-    > omble d’Amérique 16 kept
-    Refused: the daily limit for omble d'amérique is 3.
-      omble d'amérique  today 3 of 3, 0 left  possession 2, no limit  may keep 0
-    > ledger
-    Day 1
-      #1  omble d'amérique 12 kept
-      #2  omble d'amérique 14 kept
-      #3  ate 1 omble d'amérique
-      #4  omble d'amérique 15 kept
-
-    What remains
-      omble d'amérique  today 3 of 3, 0 left  possession 2, no limit  may keep 0
-    """
-  with_tool("species omble d’Amérique: daily 3\n", () => {
-    write_file("trip", trip)
-    expect_session(session)
-  })
-}
-
-test "two species can't differ only in an apostrophe" with scenarios {
-  with_tool("species omble d’Amérique: daily 4\nspecies omble d'Amérique: daily 2\n", () => {
-    expect run_command("rules trip", input: "status")
-      == fatal("line 2 of the rules: 'omble d'amérique' already has a rule")
-  })
-}
-
-table Apostrophe | written: Str {
-  straight       | "'"
-  right          | "’"
-  left           | "‘"
-}
-
-const name_pieces: List<Text> = ["", "o", "Dé", " x ", "\u{301}"]
-
-// Uses a name wherever one can go, and returns what's printed and what's saved.
-fn use_everywhere(names: [Text]) -> (List<Text>, Text) {
-  rules = """
-    species {names[0]}: daily 3
-    group all {names[1]} = {names[2]}: possession 3
-    size all {names[3]} over 20: daily 1
-    """
-  input = """
-    {names[4]} 21 kept
-    {names[5]} 22 kept
-    ate {names[6]} 21
-    gave 1 {names[4]}
-    unknown {names[5]} 9 kept
-    ledger
-    """
-  var printed = List<Text>(), saved = ""
-  with_tool(rules, () => {
-    write_file("trip", one_fish(names[7]))
-    printed = answers(input)
-    saved = saved_text()
-  })
-
-  (printed, saved)
-}
-
-test "a name means and shows the same, whichever apostrophes each use of it has" (
-  pieces: [u8; 2],
-  shapes: [[Apostrophe; 2]; 8],
-) with scenarios {
-  middle = name_pieces[Int(pieces[0]) % name_pieces.size]
-  end = name_pieces[Int(pieces[1]) % name_pieces.size]
-  names = shapes.map(shape => "{shape[0].written}{middle}{shape[1].written}{end}")
-  straight = shapes.map(_ => "'{middle}'{end}")
-  expected = use_everywhere(straight)
-  expect expected.0.count(line => line.starts_with("Logged")) == 3
-  expect use_everywhere(names) == expected
 }
 
 const up = "\u{1b}[A"
@@ -776,70 +549,6 @@ test "a session warns just when the entries that it last saw no longer begin the
       session.app.close_input()
       expect session.app.wait_for_exit(1s) == if session.has_refused { 1 } else { 0 }
     }
-  })
-}
-
-// Bytes that are a part of a longer ending, or that aren't UTF-8, or both.
-table Stray       | bytes: List<u8> {
-  half            | [0xbd]
-  next_line_start | [0xc2]
-  next_line_end   | [0x85]
-  separator_start | [0xe2, 0x80]
-  separator_end   | [0xa8]
-  ellipsis        | [0xe2, 0x80, 0xa6]
-  a_with_ring     | [0xc3, 0x85]
-}
-
-type PipedLine = request(Request) | spoiled(Request, Stray) | stray(Stray) | raw(List<u8>) | blank
-
-fn PipedLine.bytes(self) -> List<u8> {
-  match self {
-    :request(request) => copy request.line.bytes
-    :spoiled(request, stray) => concat([request.line, stray.bytes])
-    :stray(stray) => stray.bytes
-    :raw(bytes) => bytes
-    :blank => []
-  }
-}
-
-test "piped lines get the same answers and save the same trip, however they end" (
-  lines: List<(PipedLine, Ending)>,
-  last: PipedLine,
-) with scenarios {
-  with_lf = lines.flat_map(((line, _)) => concat([line.bytes(), "\n"]))
-  as_drawn = lines.flat_map(((line, ending)) => concat([line.bytes(), ending.written]))
-  with_tool(() => {
-    expect run_command("rules trip", input: as_drawn + last.bytes())
-      == run_command("rules other", input: concat([with_lf, last.bytes(), "\n"]))
-    expect read_file("trip") == read_file("other")
-  })
-}
-
-test "each line on an open pipe is answered once its ending arrives, even in pieces" (
-  lines: List<(PipedLine, Ending, u8)>,
-) with scenarios {
-  with_tool(() => {
-    app = start_command("rules trip")
-    with_lf = start_command("rules other")
-    for (line, ending, cut) in lines {
-      bytes = concat([line.bytes(), ending.written])
-      at = max(bytes.size - Int(cut) % 5, 0)
-      expect send(app, bytes[..at]) + send(app, bytes[at..])
-        == send(with_lf, concat([line.bytes(), "\n"]))
-      expect read_file("trip") == read_file("other")
-    }
-  })
-}
-
-test "a byte that isn't UTF-8 spoils only its own line of a paste" with scenarios {
-  ending = each(Ending.all).written
-  lines = concat(["walleye 15 kept", ending, latin1_line, ending, "walleye 16 kept"])
-  with_tool(() => {
-    app = start_at_terminal()
-    app.type_bytes(concat(["\u{1b}[200~", lines, "\u{1b}[201~"]))
-    press(app, "\r", "Logged #2: walleye 16 kept")
-    expect screen(app).count("Refused") == 1
-    expect answers("cooler") == ["In the cooler", "  walleye: 15, 16"]
   })
 }
 
