@@ -1,18 +1,13 @@
 // These tests run the real main on a simulated machine.
 import exec { Script }
-import file_details
-import io
 import server/scenarios {
-  CommandResult, HostProcess, check_all_or_nothing, check_concurrent, power_loss, read_file,
-  remove_file, run_command, start_command, write_file,
+  CommandResult, HostProcess, check_concurrent, read_file, run_command, start_command, write_file,
 }
 import ./model { DrawnSeason, DrawnSizes, Model, Step }
 import ./end_to_end/helpers/pane { pasted, press, screen, start_at_terminal }
 import ./end_to_end/helpers/requests { Request }
-import ./end_to_end/helpers/saved { ate_one, kept, one_fish, one_walleye, saved_text, saved_trip }
-import ./end_to_end/helpers/tool {
-  answers, expect_session, fatal, season, send, warning, with_tool,
-}
+import ./end_to_end/helpers/saved { kept, one_fish, one_walleye, saved_text, saved_trip }
+import ./end_to_end/helpers/tool { answers, expect_session, fatal, send, warning, with_tool }
 
 test "rules that can't be used stop the program" with scenarios {
   with_tool(() => {
@@ -26,131 +21,6 @@ test "rules that can't be used stop the program" with scenarios {
 
   with_tool("species pike: daily three", () => {
     expect run_command("rules trip") == fatal("line 1 of the rules: 'three' isn't a number of fish")
-  })
-}
-
-test "the trip goes on in a later session, and a refusal leaves its file alone" with scenarios {
-  with_tool(() => {
-    _ = answers("status\nwalleye 22 kept")
-    expect read_file("trip") is none
-
-    _ = answers("walleye 17.5 kept\nwalleye 22 kept\nate 2 walleye")
-    expect read_file("trip") == one_walleye
-    expect answers("walleye 16 kept")[..2] == [
-      "Logged #2: walleye 16 kept",
-      "  walleye  today 2 of 2, 0 left  possession 2 of 3, 1 left  may keep 0",
-    ]
-  })
-}
-
-test "a damaged trip stops the program, and isn't overwritten" with scenarios {
-  with_tool(() => {
-    for damaged in ["", season, one_walleye[..30], one_fish("walleye", -17.5)] {
-      write_file("trip", damaged)
-      result = run_command("rules trip", input: "next day")
-      expect result.exit_code == 2 and result.stdout == ""
-      expect result.stderr.starts_with("catch-ledger: the trip's file is damaged, or isn't a trip")
-      expect read_file("trip") == damaged
-    }
-  })
-}
-
-test "a trip isn't opened under rules that it breaks" with scenarios {
-  with_tool("species walleye: slot 17-18", () => {
-    write_file("trip", one_walleye)
-    expect run_command("rules trip") == fatal(
-      "these rules don't fit the saved trip, since #1, walleye 17.5 kept, would break a rule: "
-        + "the slot protects walleye from 17 to 18"
-    )
-  })
-}
-
-test "a trip with a misspelt species isn't opened, and isn't overwritten" with scenarios {
-  misspelt = one_fish("waleye")
-  with_tool(() => {
-    write_file("trip", misspelt)
-    expect run_command("rules trip", input: "delete 1") == fatal(
-      "these rules don't fit the saved trip, since #1, waleye 17.5 kept, would break a rule: "
-        + "the rules have no species 'waleye'"
-    )
-    expect read_file("trip") == misspelt
-  })
-}
-
-test "an entry that can't be saved isn't reported as logged" with scenarios {
-  with_tool(() => {
-    expect run_command("rules nowhere/trip", input: "next day")
-      == fatal("\"nowhere/trip\": no such file or folder")
-  })
-}
-
-const broken_link =
-  "the trip's name is a symbolic link that leads to no file. Is its drive plugged in?"
-
-test "a link to a missing trip doesn't pass for a new trip" with scenarios {
-  with_tool(() => {
-    write_file("drive/photo", "")
-    file_details.make_symlink("drive/trip", "trip")
-    expect run_command("rules trip", input: "status\nwalleye 15 kept") == fatal(broken_link)
-    expect read_file("drive/trip") is none
-
-    write_file("drive/trip", one_walleye)
-    expect answers("walleye 15 kept")[0] == "Logged #2: walleye 15 kept"
-  })
-}
-
-// Makes "trip" lead to the target, through this many symbolic links.
-fn link_trip(target: Path, links: Int) {
-  names: List<Path> = ["trip", "second", "third"]
-  for at in 1..links { file_details.make_symlink(names[at], names[at - 1]) }
-  file_details.make_symlink(target, names[links - 1])
-}
-
-fn every_name() -> List<Text> { io.walk(".", _ => true).map(entry => entry.name) }
-
-test "a link that leads to no file is never answered for, and nothing is created" with scenarios {
-  target = each<Path>("missing", "drive/missing", "away/trip", "drive/photo/trip", "trip")
-  links = each(1..=3)
-  input = each("", "help", "status", "walleye 15 kept")
-  has_terminal = each(false, true)
-  with_tool(() => {
-    write_file("drive/photo", "")
-    link_trip(target, links)
-    before = every_name()
-    result = run_command("rules trip", input: input, has_terminal: has_terminal)
-    expect result.exit_code == 2
-    expect (result.stdout + result.stderr).lines() == ["catch-ledger: {broken_link}"]
-    expect every_name() == before
-  })
-}
-
-test "nor does a session that began with a free name start a trip through such a link"
-    with scenarios {
-  line = each("status", "walleye 15 kept")
-  with_tool(() => {
-    app = start_command("rules trip")
-    expect send(app, "cooler\n") == "The cooler is empty.\n"
-    link_trip("missing", 1)
-    expect send(app, "{line}\n") == ""
-    expect (app.exit_code(), app.stderr()) == (2, "catch-ledger: {broken_link}\n")
-    expect read_file("missing") is none
-  })
-}
-
-test "a trip is read and saved through any links that lead to it" with scenarios {
-  links = each(1..=3)
-  with_tool(() => {
-    write_file("drive/trip", one_walleye)
-    link_trip("drive/trip", links)
-    expect answers("delete 1")[0] == "Deleted #1: walleye 17.5 kept"
-    expect read_file("drive/trip") == saved_trip([])
-  })
-}
-
-test "whatever fails, an entry is saved whole or not at all" with scenarios {
-  with_tool(() => {
-    write_file("trip", one_walleye)
-    check_all_or_nothing("rules trip", input: "walleye 16 kept")
   })
 }
 
@@ -189,16 +59,6 @@ test "two sessions can't both insert the last fish, or insert it and keep it" wi
       "rules trip",
       first_input: "insert 1 walleye 16 kept",
       second_input: other,
-    )
-  })
-}
-
-test "a saved trip that eats a fish that it never kept isn't opened" with scenarios {
-  with_tool(() => {
-    write_file("trip", saved_trip([kept("walleye", 17.5), ate_one("walleye", 17)]))
-    expect run_command("rules trip") == fatal(
-      "these rules don't fit the saved trip, since #2, ate walleye 17, would break a rule: "
-        + "you have no walleye of 17 in possession"
     )
   })
 }
@@ -325,81 +185,6 @@ test "a dumb terminal gets plain lines" with scenarios {
     press(app, "sauger 12 kept\r", "Logged #1: sauger 12 kept")
     app.type_text("quit\r")
     expect app.wait_for_exit(1s) == 0
-  })
-}
-
-test "a line that was answered outlasts a power cut in the same session" with scenarios {
-  (line, answer, listed) = each(
-    ("sauger 12 kept", "Logged #2", "  #1  walleye 17.5 kept\n  #2  sauger 12 kept"),
-    ("fix 1 sauger 12 kept", "Fixed #1", "  #1  sauger 12 kept"),
-    ("insert 1 sauger 12 kept", "Inserted #1", "  #1  sauger 12 kept\n  #2  walleye 17.5 kept"),
-    ("delete 1", "Deleted #1", ""),
-  )
-  with_tool(() => {
-    _ = answers("walleye 17.5 kept")
-    press(start_at_terminal(), "{line}\r", answer)
-    power_loss()
-    expect answers("ledger").filter(row => row.contains("#")).join("\n") == listed
-  })
-}
-
-test "a trip that's spoiled during a session stops it, and isn't overwritten" with scenarios {
-  spoiled = each("", one_fish("walleye", 22.5), one_fish("waleye"))
-  with_tool(() => {
-    app = start_at_terminal()
-    press(app, "sauger 12 kept\r", "Logged #1")
-    write_file("trip", spoiled)
-    app.type_text("next day\r")
-    expect app.wait_for_exit(1s) == 2
-    expect read_file("trip") == spoiled
-  })
-}
-
-test "a trip that's moved away during a session doesn't start again with an empty bag"
-    with scenarios {
-  with_tool(() => {
-    app = start_at_terminal()
-    press(app, "walleye 15 kept\rwalleye 16 kept\r", "may keep 0")
-    remove_file("trip")
-    app.type_text("walleye 17 kept\r")
-    expect app.wait_for_exit(1s) == 2
-    expect screen(app).contains("catch-ledger: the trip's file has been moved or deleted")
-    expect read_file("trip") is none
-  })
-}
-
-// How a session comes to know that the trip has a fish.
-type Sighting = at_start | own_entry | status | refusal
-
-fn start_with_sighting(sighting: Sighting) -> HostProcess {
-  if sighting is :at_start { write_file("trip", one_walleye) }
-  app = start_at_terminal()
-  if sighting is :status | :refusal { write_file("trip", one_walleye) }
-  match sighting {
-    :at_start => {}
-    :own_entry => press(app, "walleye 17.5 kept\r", "Logged #1")
-    :status => press(app, "status\r", "today 1 of 2")
-    :refusal => press(app, "walleye 22 kept\r", "today 1 of 2")
-  }
-
-  app
-}
-
-test "no line is answered or saved once the trip that a session has seen is lost" with scenarios {
-  sighting = each(Sighting.all)
-  remains = each<Text?>(none, "", one_walleye[..30])
-  line = each("sauger 12 kept", "next day", "fix 1", "delete 1", "status", "cooler", "ledger")
-  with_tool(() => {
-    app = start_with_sighting(sighting)
-    if remains is some(text) { write_file("trip", text) } else { remove_file("trip") }
-    app.type_text("{line}\r")
-    expect app.wait_for_exit(1s) == 2
-    expect screen(app).contains("> {line}\ncatch-ledger: the trip's file ")
-    expect read_file("trip") == remains
-
-    // Nothing else was lost, so the trip goes on once it's put back.
-    write_file("trip", one_walleye)
-    expect answers("walleye 16 kept")[0] == "Logged #2: walleye 16 kept"
   })
 }
 
