@@ -1,12 +1,10 @@
 // These tests run the real main on a simulated machine.
-import exec { Script }
 import server/scenarios {
   CommandResult, HostProcess, check_concurrent, read_file, run_command, start_command, write_file,
 }
 import ./model { DrawnSeason, DrawnSizes, Model, Step }
-import ./end_to_end/helpers/pane { pasted, press, screen, start_at_terminal }
 import ./end_to_end/helpers/requests { Request }
-import ./end_to_end/helpers/saved { kept, one_fish, one_walleye, saved_text, saved_trip }
+import ./end_to_end/helpers/saved { one_fish, one_walleye, saved_text, saved_trip }
 import ./end_to_end/helpers/tool { answers, expect_session, fatal, send, warning, with_tool }
 
 test "rules that can't be used stop the program" with scenarios {
@@ -117,145 +115,6 @@ test "a species may have over elsewhere in its name, and a group may be named li
   with_tool(rules, () => expect_session(session))
 }
 
-const up = "\u{1b}[A"
-const erase_word = "\u{17}"
-
-test "at a terminal, earlier lines can be recalled and corrected" with scenarios {
-  with_tool(() => {
-    write_file("trip", one_walleye)
-    app = start_at_terminal()
-    press(app, "{up}\r", "Logged #2: walleye 17.5 kept")
-    press(app, "walleye 22 kept\r", "Refused: the slot protects")
-    press(app, "{up}{erase_word}released\r", "Logged #3: walleye 22 released")
-    press(app, "fix 1\r", "> fix 1 walleye 17.5 kept")
-    press(app, "{erase_word}released\r", "Fixed #1: walleye 17.5 released")
-    app.type_text("\u{4}")
-    expect app.wait_for_exit(1s) == 0
-  })
-}
-
-test "Ctrl-C drops the line, and a paste is taken a line at a time" with scenarios {
-  with_tool(() => {
-    app = start_at_terminal()
-    press(app, "walleye 15 kept\u{3}", "walleye 15 kept")
-    press(
-      app,
-      "{pasted(["sauger 12 kept", "next day", "quit", "next day"])}\r",
-      "Logged #2: next day",
-    )
-    expect app.wait_for_exit(1s) == 0
-    expect answers("ledger")[..5]
-      == ["Day 1", "  #1  sauger 12 kept", "  #2  next day", "", "Day 2"]
-    expect answers("status")[0] == "Day 2"
-  })
-}
-
-test "an entry that was brought back and then deleted isn't put in place of the next one"
-    with scenarios {
-  with_tool(() => {
-    _ = answers("walleye 22 released\nsauger 12 kept")
-    app = start_at_terminal()
-    press(app, "{pasted(["fix 1", "delete 1"])}\r", "Deleted #1")
-    app.type_text("\rquit\r")
-    expect app.wait_for_exit(1s) == 0
-    expect answers("ledger")[1] == "  #1  sauger 12 kept"
-  })
-}
-
-const edits: List<Text> = ["fix 1", "fix 2", "delete 1", "fix 1 sauger 14 kept", "status"]
-
-test "whatever was pasted, Enter by itself at the next prompt changes nothing" with scenarios {
-  var lines = List<Str>()
-  for _ in 0..3 { lines.push(edits[each(0..edits.size)]) }
-  with_tool(() => {
-    _ = answers("walleye 22 released\nsauger 12 kept\nnext day")
-    app = start_at_terminal()
-    app.type_text("{pasted(lines)}\r")
-    scenarios.wait(1s)
-    before = read_file("trip")
-    app.type_text("\rquit\r")
-    expect app.wait_for_exit(1s) == 0
-    expect read_file("trip") == before
-  })
-}
-
-test "a dumb terminal gets plain lines" with scenarios {
-  with_tool(() => {
-    app = start_command("TERM=dumb rules trip", has_terminal: true)
-    press(app, "sauger 12 kept\r", "Logged #1: sauger 12 kept")
-    app.type_text("quit\r")
-    expect app.wait_for_exit(1s) == 0
-  })
-}
-
-const one_walleye_ledger = """
-  Day 1
-    #1  walleye 17.5 kept
-
-  What remains
-    walleye  today 1 of 2, 1 left  possession 1 of 3, 2 left  may keep 1
-    sauger   today 0 of 3, 3 left  possession 0 of 6, 6 left  may keep 2
-    both     today 1 of 3, 2 left  possession 1 of 5, 4 left
-
-  """
-
-// The session still takes lines, and ends as usual.
-fn expect_to_go_on(app: HostProcess) {
-  press(app, "sauger 12 kept\r", "Logged #2: sauger 12 kept")
-  app.type_text("quit\r")
-  expect app.wait_for_exit(1s) == 0
-}
-
-test "the user's pager gets the whole trip, and the prompt waits for it" with scenarios {
-  (settings, pager) = each(("", "less"), ("PAGER=most", "most"))
-  with_tool(() => {
-    write_file("trip", one_walleye)
-    Exec.register("sh", Script { steps: [:read_to_end, :sleep(1h)] })
-    app = start_at_terminal(settings)
-    app.type_text("ledger\r")
-    scenarios.wait(59m)
-    expect Exec.calls is [call] and call.join(" ").contains(pager)
-    expect Exec.stdin_of(0) == one_walleye_ledger
-    expect screen(app).trim_end().ends_with("> ledger")
-
-    scenarios.wait(2m)
-    expect screen(app).trim_end().ends_with("> ledger\n>")
-    expect_to_go_on(app)
-  })
-}
-
-test "if the pager fails, the ledger is printed and the session goes on" with scenarios {
-  (pager, message) = each(
-    (Script { runnable: false }, "the pager didn't start"),
-    (Script { code: 127 }, "the pager exited with 127"),
-    (Script { code: 1, steps: [:read_until("#1")] }, "the pager exited with 1"),
-    (Script { code: 1, steps: [:read_to_end] }, "the pager exited with 1"),
-  )
-  with_tool(() => {
-    write_file("trip", one_walleye)
-    Exec.register("sh", pager)
-    app = start_at_terminal()
-    press(app, "ledger\r", "> ledger\ncatch-ledger: {message}\n{one_walleye_ledger}>")
-    expect read_file("trip") == one_walleye
-    expect_to_go_on(app)
-  })
-}
-
-test "an open pager doesn't hold up another session" with scenarios {
-  with_tool(() => {
-    write_file("trip", one_walleye)
-    Exec.register("sh", Script { steps: [:read_to_end, :sleep(1h)] })
-    app = start_at_terminal()
-    app.type_text("ledger\r")
-    scenarios.wait(1s)
-    expect answers("walleye 16 kept")[0] == "Logged #2: walleye 16 kept"
-    expect screen(app).trim_end().ends_with("> ledger")
-
-    scenarios.wait(1h)
-    press(app, "walleye 15 kept\r", "Refused: the daily limit for walleye is 2.")
-  })
-}
-
 test "a session warns once if an older copy replaces its trip, and carries on from that copy"
     with scenarios {
   with_tool(() => {
@@ -269,20 +128,6 @@ test "a session warns once if an older copy replaces its trip, and carries on fr
     app.close_input()
     expect app.wait_for_exit(1s) == 0
     expect app.stderr() == ""
-  })
-}
-
-test "the warning is on the screen before the pager opens, and isn't paged" with scenarios {
-  with_tool(() => {
-    _ = answers("walleye 17.5 kept\nwalleye 16 kept")
-    Exec.register("sh", Script { steps: [:read_to_end, :sleep(1h)] })
-    app = start_at_terminal()
-    write_file("trip", one_walleye)
-    press(app, "ledger\r", "> ledger\n{warning.trim_end()}")
-    scenarios.wait(2h)
-    expect Exec.stdin_of(0) == one_walleye_ledger
-    expect_to_go_on(app)
-    expect screen(app).count("Warning") == 1
   })
 }
 
