@@ -103,3 +103,61 @@ test "help lists every kind of line" {
     """
   with_tool(() => expect_session(session))
 }
+
+test "a line at the edge of a slot, or with a slip in it, is told what's wrong" {
+  session = """
+    > walleye 19.499 kept
+    Logged #1: walleye 19.499 kept
+      walleye  today 1 of 4, 3 left  possession 1 of 8, 7 left  may keep 3
+    > walleye 19.5 kept
+    Refused: the slot protects walleye from 19.5 to 28.
+      walleye  today 1 of 4, 3 left  possession 1 of 8, 7 left  may keep 3
+    > walleye 28 kept
+    Refused: the slot protects walleye from 19.5 to 28.
+      walleye  today 1 of 4, 3 left  possession 1 of 8, 7 left  may keep 3
+    > walleye 17
+    Refused: expected a line such as 'walleye 17.5 kept'; 'help' lists the others.
+    > walleye 1e1 kept
+    Refused: a length is a number above 0, with at most three decimals, such as 17.5.
+    > ate walleye
+    Refused: expected a number of fish from 1 up and a species, as in 'ate 2 walleye'.
+    > ate 0 walleye
+    Refused: expected a number of fish from 1 up and a species, as in 'ate 2 walleye'.
+    > ate 1.5 walleye
+    Refused: expected a number of fish from 1 up and a species, as in 'ate 2 walleye'.
+    > ate 99999999999999999999 walleye 17
+    Refused: expected a number of fish from 1 up and a species, as in 'ate 2 walleye'.
+    > gave walleye 17in
+    Refused: a length is a number above 0, with at most three decimals, such as 17.5.
+    > delete last
+    Refused: expected the number of an entry, as in 'delete 3'.
+    > fix 2
+    Refused: there's no entry #2.
+    > ate 2 walleye
+    Refused: you have 1 walleye in possession.
+      walleye  today 1 of 4, 3 left  possession 1 of 8, 7 left  may keep 3
+    > cooler
+    In the cooler
+      walleye: 19.499
+    """
+  with_tool("species walleye: daily 4, possession 8, slot 19.5-28", () => expect_session(session))
+}
+
+test "blank lines get no answer, and nor does a line after quit" {
+  input = "\u{feff}\n  \t\nwalleye 17.50 kept\nfix #1\nquit\nwalleye 22 kept\n"
+  with_tool("species walleye: daily 4, possession 8, slot 19.5-28", () => {
+    expect answers(input) == [
+      "Logged #1: walleye 17.5 kept",
+      "  walleye  today 1 of 4, 3 left  possession 1 of 8, 7 left  may keep 3",
+      "#1 is: walleye 17.5 kept",
+    ]
+  })
+}
+
+test "a line of other invisible characters isn't blank" {
+  line = each("\u{200b}", "\u{feff}\u{feff}", " \u{feff}")
+  with_tool(() => {
+    expect answers(line)
+      == ["Refused: expected a line such as 'walleye 17.5 kept'; 'help' lists the others."]
+  })
+}

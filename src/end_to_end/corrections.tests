@@ -83,3 +83,58 @@ test "a correction is checked against size limits and named lengths" {
     """
   with_tool(rules, () => expect_session(session))
 }
+
+test "a refused insertion or deletion blames an entry by the number that it has now" {
+  session = """
+    > walleye 15 kept
+    Logged #1: walleye 15 kept
+      walleye  today 1 of 2, 1 left  possession 1 of 3, 2 left  may keep 1
+    > walleye 16 kept
+    Logged #2: walleye 16 kept
+      walleye  today 2 of 2, 0 left  possession 2 of 3, 1 left  may keep 0
+    > next day
+    Logged #3: next day
+    Day 2
+      walleye  today 0 of 2, 2 left  possession 2 of 3, 1 left  may keep 1
+    > walleye 17 kept
+    Logged #4: walleye 17 kept
+      walleye  today 1 of 2, 1 left  possession 3 of 3, 0 left  may keep 0
+    > ate walleye 15
+    Logged #5: ate walleye 15
+      walleye  today 1 of 2, 1 left  possession 2 of 3, 1 left  may keep 1
+    > insert 1 walleye 14 kept
+    Refused: #2, walleye 16 kept, would break a rule: the daily limit for walleye is 2.
+      walleye  today 1 of 2, 1 left  possession 2 of 3, 1 left  may keep 1
+    > insert 4 walleye 14 kept
+    Refused: #4, walleye 17 kept, would break a rule: the possession limit for walleye is 3.
+      walleye  today 1 of 2, 1 left  possession 2 of 3, 1 left  may keep 1
+    > insert 5 ate 1 walleye
+    Refused: #5, ate walleye 15, would break a rule: you have no walleye of 15 in possession.
+      walleye  today 1 of 2, 1 left  possession 2 of 3, 1 left  may keep 1
+    > delete 3
+    Refused: #4, walleye 17 kept, would break a rule: the daily limit for walleye is 2.
+      walleye  today 1 of 2, 1 left  possession 2 of 3, 1 left  may keep 1
+    > delete 1
+    Refused: #5, ate walleye 15, would break a rule: you have no walleye of 15 in possession.
+      walleye  today 1 of 2, 1 left  possession 2 of 3, 1 left  may keep 1
+    > delete 5
+    Deleted #5: ate walleye 15
+    Day 2
+      walleye  today 1 of 2, 1 left  possession 3 of 3, 0 left  may keep 0
+    > delete 1
+    Deleted #1: walleye 15 kept (later entries move up)
+    Day 2
+      walleye  today 1 of 2, 1 left  possession 2 of 3, 1 left  may keep 1
+    > ledger
+    Day 1
+      #1  walleye 16 kept
+      #2  next day
+
+    Day 2
+      #3  walleye 17 kept
+
+    What remains
+      walleye  today 1 of 2, 1 left  possession 2 of 3, 1 left  may keep 1
+    """
+  with_tool("species walleye: daily 2, possession 3", () => expect_session(session))
+}

@@ -365,3 +365,103 @@ test "a species whose name begins with insert can still be caught" {
     ]
   })
 }
+
+test "a forgotten fish and its meal go in while a later catch is fixed to released" {
+  session = """
+    > next day
+    Logged #1: next day
+    Day 2
+      pike  today 0 of 3, 3 left  possession 0 of 3, 3 left  may keep 3
+    > pike 20 kept
+    Logged #2: pike 20 kept
+      pike  today 1 of 3, 2 left  possession 1 of 3, 2 left  may keep 2
+    > pike 21 kept
+    Logged #3: pike 21 kept
+      pike  today 2 of 3, 1 left  possession 2 of 3, 1 left  may keep 1
+    > pike 22 kept
+    Logged #4: pike 22 kept
+      pike  today 3 of 3, 0 left  possession 3 of 3, 0 left  may keep 0
+    > insert 1 pike 25 kept
+    Refused: #4, pike 22 kept, would break a rule: the possession limit for pike is 3.
+      pike  today 3 of 3, 0 left  possession 3 of 3, 0 left  may keep 0
+    > insert 1 ate 1 pike
+    Refused: #1, ate 1 pike, would break a rule: you have 0 pike in possession.
+      pike  today 3 of 3, 0 left  possession 3 of 3, 0 left  may keep 0
+    > fix 4 pike 22 released
+    Fixed #4: pike 22 released (it was pike 22 kept)
+    Day 2
+      pike  today 2 of 3, 1 left  possession 2 of 3, 1 left  may keep 1
+    > insert 1 pike 25 kept
+    Inserted #1: pike 25 kept (later entries move down)
+    Day 2
+      pike  today 2 of 3, 1 left  possession 3 of 3, 0 left  may keep 0
+    > insert 2 ate 1 pike
+    Inserted #2: ate 1 pike (later entries move down)
+    Day 2
+      pike  today 2 of 3, 1 left  possession 2 of 3, 1 left  may keep 1
+    > fix 6 pike 22 kept
+    Fixed #6: pike 22 kept (it was pike 22 released)
+    Day 2
+      pike  today 3 of 3, 0 left  possession 3 of 3, 0 left  may keep 0
+    > ledger
+    Day 1
+      #1  pike 25 kept
+      #2  ate 1 pike
+      #3  next day
+
+    Day 2
+      #4  pike 20 kept
+      #5  pike 21 kept
+      #6  pike 22 kept
+
+    What remains
+      pike  today 3 of 3, 0 left  possession 3 of 3, 0 left  may keep 0
+    """
+  with_tool("species pike: daily 3, possession 3", () => expect_session(session))
+}
+
+test "a species may be named like an insertion, or begin with a number" {
+  rules = """
+    species pike: no limit
+    species insert 1 pike: daily 1
+    species 2 spot: daily 0
+    """
+  session = """
+    > insert 1 pike 21 kept
+    Logged #1: insert 1 pike 21 kept
+      insert 1 pike  today 1 of 1, 0 left  possession 1, no limit  may keep 0
+    > insert 1 pike 22 kept
+    Refused: the daily limit for insert 1 pike is 1.
+      insert 1 pike  today 1 of 1, 0 left  possession 1, no limit  may keep 0
+    > insert 1 pike 0 kept
+    Refused: a length is a number above 0, with at most three decimals, such as 17.5.
+    > insert #1 pike 22 kept
+    Inserted #1: pike 22 kept (later entries move down)
+    Day 1
+      pike           today 1, no limit     possession 1, no limit
+      insert 1 pike  today 1 of 1, 0 left  possession 1, no limit  may keep 0
+      2 spot         today 0 of 0, 0 left  possession 0, no limit  may keep 0
+    > insert 2 pike 23 released
+    Inserted #2: pike 23 released (later entries move down)
+    Day 1
+      pike           today 1, no limit     possession 1, no limit
+      insert 1 pike  today 1 of 1, 0 left  possession 1, no limit  may keep 0
+      2 spot         today 0 of 0, 0 left  possession 0, no limit  may keep 0
+    > 2 spot 9 kept
+    Refused: the daily limit for 2 spot is 0.
+      2 spot  today 0 of 0, 0 left  possession 0, no limit  may keep 0
+    > ate 2 spot 9
+    Refused: the rules have no species 'spot 9'.
+    > ledger
+    Day 1
+      #1  pike 22 kept
+      #2  pike 23 released
+      #3  insert 1 pike 21 kept
+
+    What remains
+      pike           today 1, no limit     possession 1, no limit
+      insert 1 pike  today 1 of 1, 0 left  possession 1, no limit  may keep 0
+      2 spot         today 0 of 0, 0 left  possession 0, no limit  may keep 0
+    """
+  with_tool(rules, () => expect_session(session))
+}

@@ -146,3 +146,32 @@ test "a name means and shows the same, whichever apostrophes each use of it has"
   expect expected.0.count(line => line.starts_with("Logged")) == 3
   expect use_everywhere(names) == expected
 }
+
+test "names match despite odd spaces, invisible characters and folded letters" {
+  rules = "\u{feff}# The season\r\n"
+    + "species Lake\u{a0}Trout: daily 2, slot 0 - 14.999  # a minimum\r"
+    + "species Weiß\u{ad}fisch: no limit\u{2028}"
+    + "\ngroup all=lake trout+weissfisch : possession 2"
+  session = """
+    > Lake\u{a0} Trout 15 kept
+    Logged #1: lake trout 15 kept
+      lake trout  today 1 of 2, 1 left  possession 1, no limit     may keep 1
+      all         today 1, no limit     possession 1 of 2, 1 left
+    > \u{feff}Weiß\u{200b}fisch 9 kept
+    Logged #2: weissfisch 9 kept
+      weissfisch  today 1, no limit  possession 1, no limit     may keep 0
+      all         today 2, no limit  possession 2 of 2, 0 left
+    > WEISSFISCH 10 kept
+    Refused: the possession limit for all is 2.
+      weissfisch  today 1, no limit  possession 1, no limit     may keep 0
+      all         today 2, no limit  possession 2 of 2, 0 left
+    > all 10 kept
+    Refused: the rules have no species 'all'.
+    > status
+    Day 1
+      lake trout  today 1 of 2, 1 left  possession 1, no limit     may keep 0
+      weissfisch  today 1, no limit     possession 1, no limit     may keep 0
+      all         today 2, no limit     possession 2 of 2, 0 left
+    """
+  with_tool(rules, () => expect_session(session))
+}

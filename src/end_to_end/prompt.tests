@@ -1,7 +1,7 @@
 // Typing at a terminal, with its history, its editing keys and its pastes.
 import server/scenarios { read_file, start_command, write_file }
 import ./helpers/pane { pasted, press, start_at_terminal }
-import ./helpers/saved { kept, one_walleye }
+import ./helpers/saved { one_walleye }
 import ./helpers/tool { answers, with_tool }
 
 with scenarios

@@ -1,5 +1,8 @@
 // Saving the trip, even when the disk or the power fails.
-import server/scenarios { check_all_or_nothing, power_loss, read_file, run_command, write_file }
+import file_details
+import server/scenarios {
+  CommandResult, check_all_or_nothing, power_loss, read_file, run_command, write_file,
+}
 import ./helpers/pane { press, start_at_terminal }
 import ./helpers/saved { one_walleye }
 import ./helpers/tool { answers, fatal, with_tool }
@@ -46,5 +49,17 @@ test "a line that was answered outlasts a power cut in the same session" {
     press(start_at_terminal(), "{line}\r", answer)
     power_loss()
     expect answers("ledger").filter(row => row.contains("#")).join("\n") == listed
+  })
+}
+
+test "a trip whose folder is missing or a broken link shows day 1, and stops at its first entry" {
+  is_link = each(false, true)
+  with_tool("species walleye: daily 4, possession 8, slot 19.5-28", () => {
+    if is_link { file_details.make_symlink("missing", "away") }
+    expect run_command("rules away/trip", input: "status\nwalleye 15 kept\nstatus\n")
+      == CommandResult {
+        ..fatal("\"away/trip\": no such file or folder"),
+        stdout: "Day 1\n  walleye  today 0 of 4, 4 left  possession 0 of 8, 8 left  may keep 4\n",
+      }
   })
 }

@@ -108,3 +108,11 @@ test "no line is answered or saved once the trip that a session has seen is lost
     expect answers("walleye 16 kept")[0] == "Logged #2: walleye 16 kept"
   })
 }
+
+test "a damaged trip stops the program before any line is answered, even help" {
+  with_tool(() => {
+    write_file("trip", `{"entries":[{"caught":{"species":"walleye","length":17.5`)
+    result = run_command("rules trip", input: "help\nwalleye 15 kept\n")
+    expect result.exit_code == 2 and result.stdout == "" and result.stderr.contains("damaged")
+  })
+}
