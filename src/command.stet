@@ -1,14 +1,11 @@
 // Reads a line that the angler has typed.
+import ./amendment { Amendment }
 import ./entry { Disposal, Entry, Fate, Fish, FishCount, Removal, SingleRemoval }
 import ./rules { Length, Rule }
 import ./words { parse_fish_length, parse_name }
 
 // Entries are numbered from 1.
-pub type Change =
-  | record(Entry)
-  | fix(number: Int, Entry)
-  | insert(number: Int, Entry)
-  | delete(number: Int)
+pub type Change = record(Entry) | amend(number: Int, Amendment)
 
 pub type Command = change(Change) | recall(number: Int) | status | cooler | ledger | help | quit
 
@@ -55,10 +52,10 @@ pub fn parse(line: Str, rules: [Rule] = []) -> Command {
 
 fn parse_change(words: [Str], rules: [Rule]) -> Change {
   match words {
-    ["fix", number, _, ..] => :fix(parse_number(number), parse_entry(words[2..]))
+    ["fix", number, _, ..] => :amend(parse_number(number), :fix(parse_entry(words[2..])))
     ["insert", number, _, ..] if not is_catch_of_named_species(words, rules) =>
-      :insert(parse_number(number), parse_entry(words[2..]))
-    ["delete", number] => :delete(parse_number(number))
+      :amend(parse_number(number), :insert(parse_entry(words[2..])))
+    ["delete", number] => :amend(parse_number(number), :delete)
     else => :record(parse_entry(words))
   }
 }

@@ -20,10 +20,10 @@ expect parse("ate 2 zone 29")
 
 expect parse("Next day") == :change(:record(:next_day))
 
-expect parse("fix 3 next day") == :change(:fix(3, :next_day))
+expect parse("fix 3 next day") == :change(:amend(3, :fix(:next_day)))
 expect parse("fix 3") == :recall(3)
-expect parse("delete #3") == :change(:delete(3))
-expect parse("Insert #3 next day") == :change(:insert(3, :next_day))
+expect parse("delete #3") == :change(:amend(3, :delete))
+expect parse("Insert #3 next day") == :change(:amend(3, :insert(:next_day)))
 
 expect parse(each("insert", "insert 3", "insert 3 status", "insert 3 delete 2")) fails :unknown
 expect parse("insert pike 20 kept") fails :bad_number
@@ -86,8 +86,8 @@ test "any species that the rules accept can be typed" {
 
   for entry in entries {
     expect parse(entry.line(), rules) == :change(:record(entry))
-    expect parse("fix 1 {entry.line()}", rules) == :change(:fix(1, entry))
-    expect parse("insert 2 {entry.line()}", rules) == :change(:insert(2, entry))
+    expect parse("fix 1 {entry.line()}", rules) == :change(:amend(1, :fix(entry)))
+    expect parse("insert 2 {entry.line()}", rules) == :change(:amend(2, :insert(entry)))
   }
 }
 

@@ -1,5 +1,6 @@
 // What it means for a trip to obey the rules, in the terms that the ledger's claims use. This is
 // worked out from the entries alone, and deliberately shares no code with the ledger.
+import ./amendment { Amendment }
 import ./entry { Entry }
 import ./rules { Length, Rule }
 
@@ -151,18 +152,15 @@ pub spec fn is_lawful(entries: [Entry], rules: [Rule]) -> Bool {
     and every rule in rules { is_obeyed(entries, rule) }
 }
 
-// The trip with `entry` in place of the one at `index`, or without that one if it's none.
-pub spec fn corrected(entries: [Entry], index: Int, entry: Entry?) -> [Entry] {
+// The trip, once the entry at `index` has been amended.
+pub spec fn amended(entries: [Entry], index: Int, amendment: Amendment) -> [Entry] {
   require 0 <= index < entries.size
 
-  entries[..index] + (if entry is some(new) { [new] } else { [] }) + entries[index + 1..]
-}
-
-// The trip with `entry` just before the one at `index`.
-pub spec fn inserted(entries: [Entry], index: Int, entry: Entry) -> [Entry] {
-  require 0 <= index < entries.size
-
-  entries[..index] + [entry] + entries[index..]
+  match amendment {
+    :fix(entry) => entries[..index] + [entry] + entries[index + 1..]
+    :insert(entry) => entries[..index] + [entry] + entries[index..]
+    :delete => entries[..index] + entries[index + 1..]
+  }
 }
 
 // A trip that's lawful has been lawful all along.

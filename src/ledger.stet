@@ -1,4 +1,5 @@
 // The trip's entries, and the decision to accept or refuse one.
+import ./amendment { Amendment }
 import ./cooler { Cooler }
 import ./entry { Entry }
 import ./law
@@ -74,7 +75,7 @@ pub type Ledger {
   claim every tally in @tallies { tally.adds_up(@entries) }
   claim every tally in @tallies { law.is_obeyed(@entries, tally.rule) }
   claim @cooler.is_left_by(@entries)
-  // No misspelt species gets in, whether by a new entry, a correction or a saved trip.
+  // No misspelt species gets in, whether by a new entry, an amendment or a saved trip.
   claim every entry in @entries { law.is_named(entry, @tallies.map(tally => tally.rule)) }
 
 pub fn Ledger.new(rules: [Rule]) -> Ledger {
@@ -129,114 +130,74 @@ pub fn Ledger.record(edit self, entry: Entry) {
   @entries.push(entry)
 }
 
-// Puts `entry` in place of the one at `index`, or deletes that one if it's none. The whole trip is
-// checked again, since a later entry may have relied on the old one. Fails with a Conflict, which
-// has the number that its entry has now.
-pub fn Ledger.correct(edit self, index: Int, entry: Entry?) {
+// Amends the entry at `index`. The whole trip is checked again, since a later entry may have relied
+// on a fish or on room that's no longer there. Fails with a Conflict, which has the number that its
+// entry has now, or that an inserted one would have had.
+pub fn Ledger.amend(edit self, index: Int, amendment: Amendment) {
   require 0 <= index < @entries.size
-  spec wanted = law.corrected(old @entries, index, entry)
+  spec wanted = law.amended(old @entries, index, amendment)
   claim if fails { identical(self, old self) } else { @entries == wanted }
 
-  // No lawful correction is refused.
-  claim succeeds == law.is_lawful(wanted, (old self).rules())
-  claim @rules() == (old self).rules()
-
-  // The entry that's blamed has the number that the angler sees, since nothing was deleted.
-  claim if fails Conflict(found) {
-    if entry is none {
-      found.number > index + 1
-        and found.is_at(found.number - 2, wanted, @rules())
-        and found.entry == @entries[found.number - 1]
-    } else {
-      found.number > index and found.is_at(found.number - 1, wanted, @rules())
-    }
-  }
-
-  var entries = copy @entries
-  if entry is some(new) { entries[index] = new } else { _ = entries.remove(index) }
-  self = Ledger.replay(@rules(), entries) catch conflict {
-    // The entries before the one that changes were lawful, and still are.
-    prove conflict.number > index by {
-      if conflict.number <= index { law.was_lawful(@entries, @rules(), conflict.number) }
-    }
-
-    has_moved_up = entry is none and conflict.number > index
-    fail Conflict { ..conflict, number: conflict.number + if has_moved_up { 1 } else { 0 } }
-  }
-}
-
-// Puts `entry` just before the one at `index`. The whole trip is checked again, since the new entry
-// may take the room or the fish that a later one relied on. Fails with a Conflict, which has the
-// number that its entry has now, or that the new one would have had.
-pub fn Ledger.insert(edit self, index: Int, entry: Entry) {
-  require 0 <= index < @entries.size
-  spec wanted = law.inserted(old @entries, index, entry)
-  claim if fails { identical(self, old self) } else { @entries == wanted }
-
-  // No other entry is lost, changed or put out of order.
-  claim if succeeds {
+  // An insertion loses no other entry, and changes none or their order.
+  claim if succeeds and amendment is :insert(entry) {
     @entries[index] == entry and @entries.without(index) == old @entries
   }
 
-  // No lawful insertion is refused.
+  // No lawful amendment is refused.
   claim succeeds == law.is_lawful(wanted, (old self).rules())
   claim @rules() == (old self).rules()
 
-  // The new entry is blamed if it would have been refused then. Otherwise a later one is, under the
-  // number that the angler sees, since nothing has moved down.
+  // The first entry to break a rule is blamed, by the number that the angler sees, since nothing
+  // has moved. That's the inserted entry if it would have been refused at that point.
   claim if fails Conflict(found) {
-    if law.is_lawful(@entries[..index] + [entry], @rules()) {
-      found.number > index
-        and found.is_at(found.number, wanted, @rules())
+    match amendment {
+      :fix(_) => found.number > index and found.is_at(found.number - 1, wanted, @rules())
+      :insert(entry) => if law.is_lawful(@entries[..index] + [entry], @rules()) {
+        found.number > index
+          and found.is_at(found.number, wanted, @rules())
+          and found.entry == @entries[found.number - 1]
+      } else {
+        found.number == index + 1 and found.is_at(index, wanted, @rules())
+      }
+      :delete => found.number > index + 1
+        and found.is_at(found.number - 2, wanted, @rules())
         and found.entry == @entries[found.number - 1]
-    } else {
-      found.number == index + 1 and found.is_at(index, wanted, @rules())
     }
   }
 
-  var entries = copy @entries
-  entries.insert(index, entry)
+  entries = amendment.applied_to(@entries, index)
   self = Ledger.replay(@rules(), entries) catch conflict {
-    // The entries before the new one were lawful, and still are.
+    // The entries before the amended one were lawful, and still are.
     prove conflict.number > index by {
       if conflict.number <= index { law.was_lawful(@entries, @rules(), conflict.number) }
     }
 
-    // If a later entry is blamed, the trip is lawful up to and including the new one.
-    prove entries[..index + 1] == @entries[..index] + [entry]
+    // A later entry is blamed just when the trip is lawful up to and including the one at `index`.
+    prove if amendment is :insert(entry) { entries[..index + 1] == @entries[..index] + [entry] }
     prove (conflict.number > index + 1) == law.is_lawful(entries[..index + 1], @rules()) by {
       if conflict.number > index + 1 {
         law.was_lawful(entries[..conflict.number - 1], @rules(), index + 1)
       }
     }
 
-    has_moved_down = conflict.number > index + 1
-    fail Conflict { ..conflict, number: conflict.number - if has_moved_down { 1 } else { 0 } }
+    fail Conflict { ..conflict, number: amendment.former_number(conflict.number, index) }
   }
 }
 
 // An entry that has just been inserted can always be deleted, and then the trip is as it was.
 pub proof fn deleting_undoes_inserting(ledger: Ledger, index: Int, entry: Entry) {
   require 0 <= index < ledger.entries.size
-  claim if after_inserting(ledger, index, entry) is some(longer) {
-    after_deleting(longer, index) is some(after) and after.is_same_as(ledger)
+  claim if after_amending(ledger, index, :insert(entry)) is some(longer) {
+    after_amending(longer, index, :delete) is some(after) and after.is_same_as(ledger)
   }
 }
 
-// These two are for that claim, and return none if the change is refused.
-fn after_inserting(ledger: Ledger, index: Int, entry: Entry) -> Ledger? {
+// A claim can't call a function that edits its argument. Returns none if the amendment is refused.
+fn after_amending(ledger: Ledger, index: Int, amendment: Amendment) -> Ledger? {
   require 0 <= index < ledger.entries.size
 
   var after = copy ledger
-  after.insert(index, entry) catch _ { return none }
-  after
-}
-
-fn after_deleting(ledger: Ledger, index: Int) -> Ledger? {
-  require 0 <= index < ledger.entries.size
-
-  var after = copy ledger
-  after.correct(index, none) catch _ { return none }
+  after.amend(index, amendment) catch _ { return none }
   after
 }
 
@@ -255,7 +216,7 @@ pub spec fn Ledger.is_same_as(self, other: Ledger) -> Bool {
 // The latest entry can always be deleted, so a slip never leaves the angler stuck.
 pub proof fn can_take_back(ledger: Ledger) {
   require ledger.entries.size > 0
-  claim law.is_lawful(law.corrected(ledger.entries, ledger.entries.size - 1, none), ledger.rules())
+  claim law.is_lawful(law.amended(ledger.entries, ledger.entries.size - 1, :delete), ledger.rules())
 }
 
 fn Ledger.refusal(self, entry: Entry) -> Refusal? {

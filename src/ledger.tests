@@ -74,13 +74,13 @@ test "the room for a species is that of its tightest limit" {
 
 test "a correction is checked as of its own day" {
   var ledger = ledger_with([keep("walleye"), keep("walleye"), release("walleye"), :next_day])
-  expect ledger.correct(2, keep("walleye")) fails Conflict {
+  expect ledger.amend(2, :fix(keep("walleye"))) fails Conflict {
     number: 3,
     refusal: :daily_limit(_, 2),
     ..,
   }
 
-  ledger.correct(2, keep("sauger"))
+  ledger.amend(2, :fix(keep("sauger")))
   expect ledger.entries == [keep("walleye"), keep("walleye"), keep("sauger"), :next_day]
 }
 
@@ -88,7 +88,7 @@ test "a misspelt species can't get in by a correction or a saved trip" {
   misspelt = [keep("waleye"), release("waleye"), eat(1, "waleye")][each(0..3)]
   var ledger = ledger_with([keep("walleye"), keep("walleye")])
   conflict = Conflict { number: 2, entry: misspelt, refusal: :unknown_species("waleye") }
-  expect ledger.correct(1, misspelt) fails conflict
+  expect ledger.amend(1, :fix(misspelt)) fails conflict
   expect Ledger.replay(ledger.rules(), [keep("walleye"), misspelt]) fails conflict
 }
 
@@ -107,8 +107,8 @@ test "a refusal names the slot that the fish is in, and the group that's full" {
 test "an entry that a later one relies on can't be deleted" {
   var ledger =
     ledger_with([keep("walleye"), keep("walleye"), :next_day, keep("walleye"), eat(3, "walleye")])
-  expect ledger.correct(0, none) fails Conflict { number: 5, refusal: :too_few_held(_, 2), .. }
-  expect ledger.correct(2, none) fails Conflict { number: 4, refusal: :daily_limit(_, 2), .. }
+  expect ledger.amend(0, :delete) fails Conflict { number: 5, refusal: :too_few_held(_, 2), .. }
+  expect ledger.amend(2, :delete) fails Conflict { number: 4, refusal: :daily_limit(_, 2), .. }
 }
 
 fn eat_one(species: Str, length: Length) -> Entry {
@@ -153,9 +153,9 @@ test "an insertion is checked as of its own point in the trip" {
   today: List<Entry> = [:next_day, keep("walleye"), keep("walleye")]
   var ledger = ledger_with([keep("sauger")] + today)
   conflict = Conflict { number: 2, entry: eat(1, "walleye"), refusal: :too_few_held("walleye", 0) }
-  expect ledger.insert(1, conflict.entry) fails conflict
+  expect ledger.amend(1, :insert(conflict.entry)) fails conflict
 
-  ledger.insert(1, keep("walleye"))
+  ledger.amend(1, :insert(keep("walleye")))
   expect ledger.entries == [keep("sauger"), keep("walleye")] + today
 }
 
@@ -176,7 +176,7 @@ test "an insertion can't take the room or the fish that a later entry relies on"
   )
   var ledger = ledger_with(trip)
   conflict = Conflict { number, entry: trip[number - 1], refusal }
-  expect ledger.insert(index, entry) fails conflict
+  expect ledger.amend(index, :insert(entry)) fails conflict
   expect ledger.entries == trip
 }
 
@@ -189,13 +189,13 @@ test "a small fish can't be inserted if a count would take it in place of a big 
     :next_day,
     keep("walleye", 31),
   ])
-  expect ledger.insert(1, keep("walleye", 17)) fails Conflict {
+  expect ledger.amend(1, :insert(keep("walleye", 17))) fails Conflict {
     number: 6,
     refusal: :possession_limit("big", 2),
     ..,
   }
 
-  ledger.insert(4, keep("walleye", 17))
+  ledger.amend(4, :insert(keep("walleye", 17)))
   expect ledger.cooler.lengths("walleye") == [17, 30, 31]
 }
 

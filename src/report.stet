@@ -1,6 +1,7 @@
 // The words that the angler reads.
 import printf
 import unicode
+import ./amendment { Amendment }
 import ./entry { Entry }
 import ./ledger { Conflict, Ledger, Refusal, Tally }
 import ./words { length_text }
@@ -11,6 +12,18 @@ pub fn status(ledger: Ledger) -> Text { "Day {ledger.day()}\n{remaining(ledger)}
 pub fn recorded(ledger: Ledger, entry: Entry) -> Text {
   details = if entry is :next_day { status(ledger) } else { remaining(ledger, entry.species()) }
   "Logged #{ledger.entries.size}: {entry.line()}\n{details}"
+}
+
+// The answer to an amendment that has just been made. `was` is the entry that had the number.
+pub fn amended(ledger: Ledger, number: Int, amendment: Amendment, was: Entry) -> Text {
+  done = match amendment {
+    :fix(entry) => "Fixed #{number}: {entry.line()} (it was {was.line()})"
+    :insert(entry) => "Inserted #{number}: {entry.line()} (later entries move down)"
+    :delete if number > ledger.entries.size => "Deleted #{number}: {was.line()}"
+    :delete => "Deleted #{number}: {was.line()} (later entries move up)"
+  }
+
+  "{done}\n{status(ledger)}"
 }
 
 // Every entry of the trip, by day, and then where it stands.

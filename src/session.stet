@@ -4,7 +4,7 @@ import unicode
 import user
 import ./command { Change, Command, Misread }
 import ./entry { Entry }
-import ./ledger { Conflict, Ledger }
+import ./ledger { Ledger }
 import ./report
 import ./trip_file { TripFile }
 
@@ -30,7 +30,7 @@ pub fn Session.answer(edit self, bytes: [u8]) {
   if unicode.trim(line).is_empty() { return }
   @recalled = none  // This line may change or renumber the entry that was brought back.
   typed = command.parse(line, @trip.rules) catch misread { return @refuse(misread.hint) }
-  @carry_out(typed) catch Refused(refused) { @refuse(refused.reason, refused.remaining) }
+  @carry_out(typed) catch Refused(e) { @refuse(e.reason, e.remaining) }
 }
 
 fn Session.carry_out(edit self, typed: Command) {
@@ -66,51 +66,23 @@ type Refused { reason: Text, remaining: Text = "" }
 // Returns the answer to the change, or fails with Refused.
 fn apply(edit ledger: Ledger, change: Change) -> Text {
   match change {
-    :record(entry) => record(edit ledger, entry)
-    :fix(number, entry) => {
-      was = correct(edit ledger, number, entry)
-      "Fixed #{number}: {entry.line()} (it was {was.line()})\n{report.status(ledger)}"
+    :record(entry) => {
+      ledger.record(entry) catch refusal { fail refused(report.reason(refusal), entry, ledger) }
+      report.recorded(ledger, entry)
     }
-    :insert(number, entry) => {
-      insert(edit ledger, number, entry)
-      "Inserted #{number}: {entry.line()} (later entries move down)\n{report.status(ledger)}"
-    }
-    :delete(number) => {
-      was = correct(edit ledger, number, none)
-      note = if number <= ledger.entries.size { " (later entries move up)" } else { "" }
-      "Deleted #{number}: {was.line()}{note}\n{report.status(ledger)}"
+    :amend(number, amendment) => {
+      was = numbered(ledger, number)
+      ledger.amend(number - 1, amendment) catch conflict {
+        fail refused(report.conflict(conflict), conflict.entry, ledger)
+      }
+
+      report.amended(ledger, number, amendment, was)
     }
   }
 }
 
-fn record(edit ledger: Ledger, entry: Entry) -> Text {
-  ledger.record(entry) catch refusal {
-    fail Refused {
-      reason: report.reason(refusal),
-      remaining: report.remaining(ledger, entry.species()),
-    }
-  }
-
-  report.recorded(ledger, entry)
-}
-
-// Returns the entry that was there.
-fn correct(edit ledger: Ledger, number: Int, entry: Entry?) -> Entry {
-  was = numbered(ledger, number)
-  ledger.correct(number - 1, entry) catch conflict { fail refused_for(conflict, ledger) }
-  was
-}
-
-fn insert(edit ledger: Ledger, number: Int, entry: Entry) {
-  _ = numbered(ledger, number)  // There has to be an entry for it to go before.
-  ledger.insert(number - 1, entry) catch conflict { fail refused_for(conflict, ledger) }
-}
-
-fn refused_for(conflict: Conflict, ledger: Ledger) -> Refused {
-  Refused {
-    reason: report.conflict(conflict),
-    remaining: report.remaining(ledger, conflict.entry.species()),
-  }
+fn refused(take reason: Text, blamed: Entry, ledger: Ledger) -> Refused {
+  Refused { reason, remaining: report.remaining(ledger, blamed.species()) }
 }
 
 fn numbered(ledger: Ledger, number: Int) -> Entry {
