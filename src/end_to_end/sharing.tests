@@ -8,16 +8,14 @@ import ./helpers/tool { answers, send, warning, with_tool }
 
 with scenarios
 
-// The trip has one walleye, and room for one more. Each first line would take that fish or that
-// room.
-const races: List<(Text, List<Text>)> = [
-  ("ate walleye 17.5", ["gave walleye 17.5", "ate 1 walleye", "fix 1 walleye 16 kept", "cooler"]),
-  ("walleye 16 kept", ["walleye 15 kept", "ate 1 walleye", "next day", "status"]),
-  (
-    "insert 1 walleye 16 kept",
-    ["insert 1 walleye 15 kept", "walleye 15 kept", "insert 1 next day", "delete 1"],
-  ),
-]
+// Runs two sessions at once, on a trip that has one walleye and room for one more. The outcome has
+// to be that of one line and then the other.
+fn check_race(first: Str, second: Str) {
+  with_tool(() => {
+    write_file("trip", one_walleye)
+    check_concurrent("rules trip", "rules trip", first_input: first, second_input: second)
+  })
+}
 
 // `restore` puts back any version that the trip's file has had.
 type Turn = first(Request) | second(Request) | restore(version: u8)
@@ -43,13 +41,19 @@ fn Watched.ask(edit self, request: Request) {
   if fresh.exit_code == 1 { @has_refused = true }
 }
 
-test "two sessions can't both eat the same fish, or both keep or insert the last one" {
-  (first, rivals) = races[each(0..races.size)]
-  second = rivals[each(0..rivals.size)]
-  with_tool(() => {
-    write_file("trip", one_walleye)
-    check_concurrent("rules trip", "rules trip", first_input: first, second_input: second)
-  })
+test "two sessions can't both eat the same fish" {
+  other = each("gave walleye 17.5", "ate 1 walleye", "fix 1 walleye 16 kept", "cooler")
+  check_race("ate walleye 17.5", other)
+}
+
+test "two sessions can't both keep the last fish" {
+  other = each("walleye 15 kept", "ate 1 walleye", "next day", "status")
+  check_race("walleye 16 kept", other)
+}
+
+test "two sessions can't both insert the last fish, or insert it and keep it" {
+  other = each("insert 1 walleye 15 kept", "walleye 15 kept", "insert 1 next day", "delete 1")
+  check_race("insert 1 walleye 16 kept", other)
 }
 
 test "a session warns once if an older copy replaces its trip, and carries on from that copy" {
