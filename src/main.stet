@@ -48,7 +48,7 @@ fn run(options: Options) -> u8 {
     return if session.has_refused { 1 } else { 0 }
   }
 
-  io.write_stdout("{report.status(ledger)}Type a catch, or 'help'.\n")
+  io.write_stdout(report.greeting(ledger))
   input.read_from_prompt(edit session, ledger.entries) catch terminal.NoTerminal(_) {
     input.read_plain_lines(edit session)
   }

@@ -1,10 +1,18 @@
-// The words that the angler reads.
+// The wording of a session's answers. The help and the hints for a misread line are in
+// command.stet, beside the lines that they describe, and the reasons that the program stops are in
+// main.stet.
 import printf
 import unicode
 import ./amendment { Amendment }
 import ./entry { Entry }
 import ./ledger { Conflict, Ledger, Refusal, Tally }
 import ./words { length_text }
+
+pub const outside_change =
+  "Warning: earlier entries have changed outside this session. Check the ledger.\n"
+
+// What a session at a terminal begins with.
+pub fn greeting(ledger: Ledger) -> Text { "{status(ledger)}Type a catch, or 'help'.\n" }
 
 pub fn status(ledger: Ledger) -> Text { "Day {ledger.day()}\n{remaining(ledger)}" }
 
@@ -25,6 +33,9 @@ pub fn amended(ledger: Ledger, number: Int, amendment: Amendment, was: Entry) ->
 
   "{done}\n{status(ledger)}"
 }
+
+// The answer to `fix` with only a number.
+pub fn recalled(number: Int, entry: Entry) -> Text { "#{number} is: {entry.line()}\n" }
 
 // Every entry of the trip, by day, and then where it stands.
 pub fn whole_trip(ledger: Ledger) -> Text {
@@ -83,6 +94,11 @@ fn remaining_row(ledger: Ledger, tally: Tally) -> List<Text> {
 fn usage(count: Int, limit: Int?) -> Text {
   if limit is some(most) { "{count} of {most}, {most - count} left" } else { "{count}, no limit" }
 }
+
+// The answer to a line that's refused. `why` is a phrase, such as those below.
+pub fn refused(why: Str, rows: Str) -> Text { "Refused: {why}.\n{rows}" }
+
+pub fn no_such_entry(number: Int) -> Text { "there's no entry #{number}" }
 
 pub fn conflict(found: Conflict) -> Text {
   line = printf.replace_control_chars(found.entry.line())

@@ -2,7 +2,7 @@
 import io
 import unicode
 import user
-import ./command { Change, Command, Misread }
+import ./command { Change, Misread }
 import ./entry { Entry }
 import ./ledger { Ledger }
 import ./report
@@ -17,6 +17,10 @@ pub type Session {
   pub readonly has_refused: Bool = false,
 }
 
+type Reply = printed(Text) | paged(Text) | silence
+
+type Refused { reason: Text, remaining: Text = "" }
+
 pub fn Session.new(take trip: TripFile) -> Session { Session { trip } }
 
 // Returns the line that the angler has just asked to edit, if any.
@@ -25,43 +29,46 @@ pub fn Session.take_recalled(edit self) -> Text? { @recalled.take() }
 // Answers one line, which comes without its ending. A line that follows `quit` is ignored.
 pub fn Session.answer(edit self, bytes: [u8]) {
   if @is_over { return }
-  text = bytes.utf8() else return @refuse(Misread.not_text.hint)
-  line = text.trim_prefix(byte_order_mark)
-  if unicode.trim(line).is_empty() { return }
+  reply = @carry_out(bytes) catch Refused(e) {
+    @has_refused = true
+    :printed(report.refused(e.reason, e.remaining))
+  }
+
+  if @trip.take_outside_change() { io.write_stdout(report.outside_change) }
+  match reply {
+    :printed(text) => io.write_stdout(text)
+    :paged(text) => page(text)
+    :silence => {}
+  }
+}
+
+// Does what the line asks, or fails with Refused.
+fn Session.carry_out(edit self, bytes: [u8]) -> Reply {
+  line = bytes.utf8() else fail Refused { reason: Misread.not_text.hint }
+  if is_blank(line) { return :silence }
   @recalled = none  // This line may change or renumber the entry that was brought back.
-  typed = command.parse(line, @trip.rules) catch misread { return @refuse(misread.hint) }
-  @carry_out(typed) catch Refused(e) { @refuse(e.reason, e.remaining) }
-}
-
-fn Session.carry_out(edit self, typed: Command) {
+  typed = command.parse(line, @trip.rules) catch misread { fail Refused { reason: misread.hint } }
   match typed {
-    :change(change) => @say(@trip.update((edit ledger) => apply(edit ledger, change)))
+    :change(change) => :printed(@trip.update((edit ledger) => apply(edit ledger, change)))
     :recall(number) => {
-      line = numbered(@trip.load(), number).line()
-      @say("#{number} is: {line}\n")
-      @recalled = "fix {number} {line}"
+      entry = numbered(@trip.load(), number)
+      @recalled = "fix {number} {entry.line()}"
+      :printed(report.recalled(number, entry))
     }
-    :status => @say(report.status(@trip.load()))
-    :cooler => @say(report.cooler(@trip.load()))
-    :ledger => {
-      ledger = @trip.load()
-      @warn_of_outside_change()
-      page(report.whole_trip(ledger))
+    :status => :printed(report.status(@trip.load()))
+    :cooler => :printed(report.cooler(@trip.load()))
+    :ledger => :paged(report.whole_trip(@trip.load()))
+    :help => :printed(command.help)
+    :quit => {
+      @is_over = true
+      :silence
     }
-    :help => @say(command.help)
-    :quit => @is_over = true
   }
 }
 
-// A pager that's missing or broken shouldn't end the session, or hide the ledger.
-fn page(text: Str) {
-  user.any_pager(add => add(text)) catch e {
-    io.print_error("catch-ledger: {e}")
-    io.write_stdout(text)
-  }
-}
-
-type Refused { reason: Text, remaining: Text = "" }
+// A piped file may begin with a byte-order mark and a blank line. The parser would drop the mark,
+// but would then refuse the line for having no words.
+fn is_blank(line: Str) -> Bool { unicode.trim(line.trim_prefix(byte_order_mark)).is_empty() }
 
 // Returns the answer to the change, or fails with Refused.
 fn apply(edit ledger: Ledger, change: Change) -> Text {
@@ -87,26 +94,16 @@ fn refused(take reason: Text, blamed: Entry, ledger: Ledger) -> Refused {
 
 fn numbered(ledger: Ledger, number: Int) -> Entry {
   if not (1 <= number <= ledger.entries.size) {
-    fail Refused { reason: "there's no entry #{number}" }
+    fail Refused { reason: report.no_such_entry(number) }
   }
 
   ledger.entries[number - 1]
 }
 
-fn Session.refuse(edit self, reason: Str, remaining: Str = "") {
-  @has_refused = true
-  @say("Refused: {reason}.\n{remaining}")
-}
-
-fn Session.say(edit self, answer: Str) {
-  @warn_of_outside_change()
-  io.write_stdout(answer)
-}
-
-fn Session.warn_of_outside_change(edit self) {
-  if @trip.take_outside_change() {
-    io.write_stdout(
-      "Warning: earlier entries have changed outside this session. Check the ledger.\n"
-    )
+// A pager that's missing or broken shouldn't end the session, or hide the ledger.
+fn page(text: Str) {
+  user.any_pager(add => add(text)) catch e {
+    io.print_error("catch-ledger: {e}")
+    io.write_stdout(text)
   }
 }
