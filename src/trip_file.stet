@@ -2,22 +2,18 @@
 // they're read. Each line starts from the file, so several sessions can share one trip.
 import io
 import json { Json }
+import system { FsError }
 import ./entry { Entry, Fish, Removal, SingleRemoval }
+import ./last_seen { LastSeen }
 import ./law
 import ./ledger { Conflict, Ledger }
 import ./rules { Rule }
 import ./words { parse_name }
 
-pub type TripFile {
-  path: Path,
-  pub readonly rules: List<Rule>,
-  has_existed: Bool = false,
-  seen: List<Entry> = [],  // the entries that were last read or saved
-  has_changed_outside: Bool = false,
-}
+pub type TripFile { path: Path, pub readonly rules: List<Rule>, seen: LastSeen }
 
 pub fn TripFile.new(take path: Path, take rules: List<Rule>) -> TripFile {
-  TripFile { path, rules }
+  TripFile { path, rules, seen: LastSeen.new() }
 }
 
 pub type Unusable = gone | broken_link | damaged(Text) | against_the_rules(Conflict)
@@ -27,14 +23,12 @@ SavedTrip is Json { is_saved = true }
 
 pub fn TripFile.load(edit self) -> Ledger {
   saved = io.read(@path) catch e {
-    if e.reason is :missing { return @open(none) }
-
-    // These come from a link that leads under a file, or round in a loop.
-    if e.reason is :not_folder | :invalid and @is_link() { fail Unusable.broken_link }
+    @check_not_lost(e.reason)
+    if e.reason is :missing { return @ledger_from(none) }
     fail e
   }
 
-  @open(saved)
+  @ledger_from(saved)
 }
 
 // Changes the saved trip while other sessions wait, and returns the answer of `change` once it's on
@@ -42,40 +36,46 @@ pub fn TripFile.load(edit self) -> Ledger {
 pub fn TripFile.update<E>(edit self, change: readonly fn(edit Ledger) -> Text fails E) -> Text {
   var answer = "", entries = List<Entry>()
   io.update(copy @path, contents => {
-    var ledger = @open(contents)
+    if contents is none { @check_not_lost(:missing) }
+    var ledger = @ledger_from(contents)
     answer = change(edit ledger)
     entries = ledger.entries
     encode(ledger)
   })
 
-  @has_existed = true
-  @seen = entries
+  @seen.note_saved(entries)
   answer
 }
 
-// Whether, since this was last asked, a read has found that the entries seen before it were no
-// longer the beginning of the trip.
-pub fn TripFile.take_outside_change(edit self) -> Bool { replace(edit @has_changed_outside, false) }
+pub fn TripFile.take_outside_change(edit self) -> Bool { @seen.take_outside_change() }
 
-// A trip that has no file yet has no entries. One that has lost its file, or whose link leads to
-// none, mustn't pass for that, since the angler still has its fish.
-fn TripFile.open(edit self, contents: [u8]?) -> Ledger {
-  // No entry that was seen is lost, changed or moved unnoticed, and new ones raise no alarm.
-  claim if succeeds {
-    is_intact = every index, entry in old @seen { result.entries.get(index) == entry }
-    @has_changed_outside == (old @has_changed_outside or not is_intact) and @seen == result.entries
+// Takes the reason that the file couldn't be read. A trip that has lost its file, or whose link
+// leads to none, mustn't pass for a new one, since the angler still has its fish.
+fn TripFile.check_not_lost(self, reason: FsError) {
+  if reason is :missing and @seen.had_file() { fail Unusable.gone }
+
+  // The last two come from a link that leads under a file, or round in a loop.
+  if reason is :missing | :not_folder | :invalid and io.stat_no_follow(@path)?.kind == :link {
+    fail Unusable.broken_link
   }
-
-  if contents is none and @has_existed { fail Unusable.gone }
-  if contents is none and @is_link() { fail Unusable.broken_link }
-  ledger = if contents is some(saved) { decode(saved, @rules) } else { Ledger.new(@rules) }
-  @has_existed = contents is not none
-  if ledger.entries.first_items(@seen.size) != @seen { @has_changed_outside = true }
-  @seen = ledger.entries
-  ledger
 }
 
-fn TripFile.is_link(self) -> Bool { io.stat_no_follow(@path)?.kind == :link }
+// Returns the ledger in the file's contents, and remembers it. A new trip has no contents.
+fn TripFile.ledger_from(edit self, contents: [u8]?) -> Ledger {
+  proved require contents is not none or not @seen.had_file()
+
+  // No entry that was seen is lost, changed or moved unnoticed, and new ones raise no alarm.
+  claim if succeeds {
+    is_intact = every index, entry in (old @seen).entries() { result.entries.get(index) == entry }
+    @seen.has_changed_outside == (old @seen.has_changed_outside or not is_intact)
+      and @seen.entries() == result.entries
+  }
+
+  saved = contents else return Ledger.new(@rules)
+  ledger = decode(saved, @rules)
+  @seen.note_read(ledger.entries)
+  ledger
+}
 
 fn encode(ledger: Ledger) -> List<u8> {
   json.encode(SavedTrip { entries: ledger.entries }).into_bytes()
