@@ -2,7 +2,7 @@
 import ./amendment { Amendment }
 import ./entry { Disposal, Entry, Fate, Fish, FishCount, Removal, SingleRemoval }
 import ./rules { Length, Rule }
-import ./words { parse_fish_length, parse_name }
+import ./words { parse_fish_length, normalize }
 
 // Entries are numbered from 1.
 pub type Change = record(Entry) | amend(number: Int, Amendment)
@@ -37,8 +37,8 @@ pub const help = """
   """
 
 // Fails with a Misread. The rules matter only if they name a species that begins with `insert`.
-pub fn parse(line: Str, rules: [Rule] = []) -> Command {
-  text = parse_name(line)
+pub fn parse(line: Str, rules: [Rule]) -> Command {
+  text = normalize(line)
   match text.words().list() {
     ["status"] => :status
     ["cooler"] => :cooler
@@ -61,20 +61,29 @@ fn parse_change(words: [Str], rules: [Rule]) -> Change {
 }
 
 fn is_catch_of_named_species(words: [Str], rules: [Rule]) -> Bool {
-  if words.size < 3 or Fate.from_name(words[words.size - 1]) is none { return false }
-  species = words[..words.size - 2].join(" ")
-  rules.any(rule => rule.is_species(species))
+  split_catch(words) is some(fish) and rules.any(rule => rule.is_species(fish.species))
+}
+
+// A catch whose length hasn't been read yet.
+data CatchWords { species: Text, length: Str, fate: Fate }
+
+// A catch is read from its end, since a species' name may have several words.
+fn split_catch(words: [Str]) -> CatchWords? {
+  if words.size < 3 { return none }
+  fate = try Fate.from_name(words[words.size - 1])
+  CatchWords { species: words[..words.size - 2].join(" "), length: words[words.size - 2], fate }
 }
 
 fn parse_number(word: Str) -> Int { word.trim_prefix("#").to_int() else fail Misread.bad_number }
 
 fn parse_entry(words: [Str]) -> Entry {
   if words is ["next", "day"] { return :next_day }
-
-  // A catch is read from its end, since a species' name may have several words.
-  if words.size >= 3 and Fate.from_name(words[words.size - 1]) is some(fate) {
-    length = fish_length(words[words.size - 2])
-    return :caught(Fish { species: words[..words.size - 2].join(" "), length, fate })
+  if split_catch(words) is some(fish) {
+    return :caught(Fish {
+      species: fish.species,
+      length: fish_length(fish.length),
+      fate: fish.fate,
+    })
   }
 
   if words.first() is some(verb) and Disposal.from_name(verb) is some(disposal) {

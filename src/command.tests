@@ -2,43 +2,52 @@ import unicode
 import ./rules { Length }
 import ./rules_file
 
-expect parse("  Lake  TROUT\t22.50 Kept ")
+// Reads a line under rules that name no species beginning with `insert`.
+fn parse_plain(line: Str) -> Command { parse(line, []) }
+
+expect parse_plain("  Lake  TROUT\t22.50 Kept ")
   == :change(:record(:caught(Fish { species: "lake trout", length: 22.5, fate: :kept })))
 
-expect parse("gave 2 lake trout")
+expect parse_plain("gave 2 lake trout")
   == :change(:record(:removed(Removal { species: "lake trout", count: 2, disposal: :gave })))
 
-expect parse("Gave Lake Trout 30.0") == :change(:record(:removed_one(SingleRemoval {
+expect parse_plain("Gave Lake Trout 30.0") == :change(:record(:removed_one(SingleRemoval {
   species: "lake trout",
   length: 30,
   disposal: :gave,
 })))
 
 // A whole number after the verb is a count, whatever follows it.
-expect parse("ate 2 zone 29")
+expect parse_plain("ate 2 zone 29")
   == :change(:record(:removed(Removal { species: "zone 29", count: 2, disposal: :ate })))
 
-expect parse("Next day") == :change(:record(:next_day))
+expect parse_plain("Next day") == :change(:record(:next_day))
 
-expect parse("fix 3 next day") == :change(:amend(3, :fix(:next_day)))
-expect parse("fix 3") == :recall(3)
-expect parse("delete #3") == :change(:amend(3, :delete))
-expect parse("Insert #3 next day") == :change(:amend(3, :insert(:next_day)))
+expect parse_plain("fix 3 next day") == :change(:amend(3, :fix(:next_day)))
+expect parse_plain("fix 3") == :recall(3)
+expect parse_plain("delete #3") == :change(:amend(3, :delete))
+expect parse_plain("Insert #3 next day") == :change(:amend(3, :insert(:next_day)))
 
-expect parse(each("insert", "insert 3", "insert 3 status", "insert 3 delete 2")) fails :unknown
-expect parse("insert pike 20 kept") fails :bad_number
-expect parse(each("delete last", "fix pike 20 kept")) fails :bad_number
-expect parse(each("walleye 17", "17 kept", "walleye 17 keep", "next", "status now")) fails :unknown
+expect parse_plain(
+  each("insert", "insert 3", "insert 3 status", "insert 3 delete 2")
+) fails :unknown
 
-expect parse(
+expect parse_plain("insert pike 20 kept") fails :bad_number
+expect parse_plain(each("delete last", "fix pike 20 kept")) fails :bad_number
+
+expect parse_plain(
+  each("walleye 17", "17 kept", "walleye 17 keep", "next", "status now")
+) fails :unknown
+
+expect parse_plain(
   "walleye {each("0", "-3", "17,5", "17in", "1.0001", "99999999999999999")} kept"
 ) fails :bad_length
 
-expect parse("ate walleye {each("0", "-3", "17,5", "17in", "1.0001")}") fails :bad_length
-expect parse(each("ate 29", "ate lake trout")) fails :bad_removal
-expect parse("ate {each("0", "-1", "99999999999999999999")} walleye 29") fails :bad_removal
+expect parse_plain("ate walleye {each("0", "-3", "17,5", "17in", "1.0001")}") fails :bad_length
+expect parse_plain(each("ate 29", "ate lake trout")) fails :bad_removal
+expect parse_plain("ate {each("0", "-1", "99999999999999999999")} walleye 29") fails :bad_removal
 
-expect parse(
+expect parse_plain(
   each("ate", "ate walleye", "ate 0 walleye", "gave -1 walleye", "ate 1.5 walleye")
 ) fails :bad_removal
 
@@ -50,17 +59,17 @@ test "an entry reads back from its line" (
 ) {
   species = each("pike", "lake trout", "doré jaune")
   removal: Entry = :removed(Removal { species, count, disposal })
-  expect parse(removal.line()) == :change(:record(removal))
+  expect parse_plain(removal.line()) == :change(:record(removal))
   if length > 0 {
     fish: Entry = :caught(Fish { species, length, fate })
-    expect parse(fish.line()) == :change(:record(fish))
+    expect parse_plain(fish.line()) == :change(:record(fish))
     single: Entry = :removed_one(SingleRemoval { species, length, disposal })
-    expect parse(single.line()) == :change(:record(single))
+    expect parse_plain(single.line()) == :change(:record(single))
   }
 }
 
 test "any text is read or refused, and never panics" (text: Text) {
-  _ = parse(each("", "ate ", "pike 1 ", "insert ", "insert 1 ") + text) catch _ {}
+  _ = parse_plain(each("", "ate ", "pike 1 ", "insert ", "insert 1 ") + text) catch _ {}
 }
 
 const name_words: List<Text> = [
@@ -106,6 +115,6 @@ test "a species can be typed as it looks, whatever invisible character is in its
     }
 
     expect rules_file.parse("{char}\nspecies {pasted}: daily 1")[0].name == "doré x"
-    expect parse("{pasted} 20 kept") == typed
+    expect parse_plain("{pasted} 20 kept") == typed
   }
 }

@@ -5,7 +5,7 @@
 //     size walleye over 28: daily 1, possession 2
 import ./entry { Fate }
 import ./rules { Limit, Rule, Slot }
-import ./words { length_text, parse_fish_length, parse_length, parse_name, split_lines }
+import ./words { length_text, parse_fish_length, parse_length, normalize, split_lines }
 
 pub type Mistake = in_line(number: Int, reason: Text) | no_species
 
@@ -15,7 +15,7 @@ pub fn parse(text: Str) -> List<Rule> {
   var rules = List<Rule>()
   for index, line in split_lines(text) {
     (written, _comment) = line.cut('#')
-    content = parse_name(written)  // This drops a byte-order mark too.
+    content = normalize(written)  // This drops a byte-order mark too.
     if content.is_empty() { continue }
     rule = parse_rule(content, rules) catch e { fail Mistake.in_line(index + 1, e.reason) }
     rules.push(rule)
@@ -51,7 +51,7 @@ fn parse_rule(line: Str, above: [Rule]) -> Rule {
 }
 
 fn checked_name(text: Str) -> Text {
-  name = parse_name(text)
+  name = normalize(text)
   if name.is_empty() { fail BadLine { reason: "a name is missing" } }
   if name.char_list().any(char => char is '=' | '+' or char.is_unsafe_to_print()) {
     fail BadLine { reason: "a name can't contain =, + or a control character" }
@@ -70,7 +70,7 @@ fn species_name(text: Str) -> Text {
   }
 
   // This is a size limit with the wrong first word. As a species, it would limit no fish.
-  if words.last_items(2) is ["over", length] and parse_fish_length(length) is not none {
+  if split_size(words) is some((_, length)) and parse_fish_length(length) is not none {
     fail BadLine {
       reason: "a species can't end with 'over' and a length; a size limit begins with 'size'",
     }
@@ -95,24 +95,27 @@ fn parse_group(text: Str, above: [Rule]) -> Rule {
   Rule { name: checked_name(name), scope: :group(members) }
 }
 
-// It's read from its end, since a name may have several words, and "over" may be one of them.
+// Returns the name and the length in "NAME over LENGTH", unchecked. It's read from its end, since a
+// name may have several words, and "over" may be one of them.
+fn split_size(words: [Str]) -> (Text, Str)? {
+  ["over", length] = words.last_items(2) else return none
+  (words[..words.size - 2].join(" "), length)
+}
+
 fn parse_size(text: Str, above: [Rule]) -> Rule {
   words = text.words().list()
-  if words.size < 3 or words[words.size - 2] != "over" {
-    fail BadLine { reason: "expected 'size NAME over LENGTH'" }
-  }
+  (written_name, written_length) = split_size(words) else ("", "")
+  if written_name.is_empty() { fail BadLine { reason: "expected 'size NAME over LENGTH'" } }
 
-  name = checked_name(words[..words.size - 2].join(" "))
+  name = checked_name(written_name)
   limited = above.first_where(rule => rule.name == name and not is_size(rule))
     else fail BadLine { reason: "'{name}' isn't a species or a group on an earlier line" }
   members: List<Text> = if limited.scope is :group(listed) { listed } else { [name] }
-
-  written = words[words.size - 1]
-  if parse_fish_length(written) is some(over) {
-    return Rule { name: "{name} over {length_text(over)}", scope: :size(members, over) }
+  over = parse_fish_length(written_length) else fail BadLine {
+    reason: "'{written_length}' isn't a length above 0, with at most three decimals",
   }
 
-  fail BadLine { reason: "'{written}' isn't a length above 0, with at most three decimals" }
+  Rule { name: "{name} over {length_text(over)}", scope: :size(members, over) }
 }
 
 fn is_size(rule: Rule) -> Bool { rule.scope is :size(_, _) }

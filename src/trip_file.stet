@@ -8,7 +8,7 @@ import ./last_seen { LastSeen }
 import ./law
 import ./ledger { Conflict, Ledger }
 import ./rules { Rule }
-import ./words { parse_name }
+import ./words { normalize }
 
 pub type TripFile { path: Path, pub readonly rules: List<Rule>, seen: LastSeen }
 
@@ -102,9 +102,9 @@ fn respelled(entry: Entry, rules: [Rule]) -> Entry {
 
   if entry.species() is some(name) and rules.any(rule => rule.is_species(name)) { return entry }
   match entry {
-    :caught(fish) => :caught(Fish { ..fish, species: parse_name(fish.species) })
-    :removed(removal) => :removed(Removal { ..removal, species: parse_name(removal.species) })
-    :removed_one(fish) => :removed_one(SingleRemoval { ..fish, species: parse_name(fish.species) })
+    :caught(fish) => :caught(Fish { ..fish, species: normalize(fish.species) })
+    :removed(removal) => :removed(Removal { ..removal, species: normalize(removal.species) })
+    :removed_one(fish) => :removed_one(SingleRemoval { ..fish, species: normalize(fish.species) })
     :next_day => :next_day
   }
 }

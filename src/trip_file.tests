@@ -1,5 +1,5 @@
 import ./entry { Disposal, Fate, Fish, Removal, SingleRemoval }
-import ./words { parse_name }
+import ./words { normalize }
 
 fn trip_with(species: Str, fate: Fate, disposal: Disposal) -> List<Entry> {
   [
@@ -18,7 +18,7 @@ test "a saved trip opens with any spelling of a species that could be typed" (
   disposal: Disposal,
 ) {
   spelling = each(drawn, "Lake\u{a0}{drawn} TROUT")
-  name = parse_name(spelling)
+  name = normalize(spelling)
   saved = json.encode(SavedTrip { entries: trip_with(spelling, fate, disposal) })
   expect decode(saved.bytes, [Rule { name, scope: :species([]) }]).entries
     == trip_with(name, fate, disposal)

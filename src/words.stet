@@ -25,9 +25,9 @@ fn ends_a_line(char: Char) -> Bool {
   char is '\n' | '\r' | '\u{b}' | '\u{c}' | '\u{85}' | '\u{2028}' | '\u{2029}'
 }
 
-// Returns the one spelling of a name that's stored and compared: in lower case, with single spaces
-// and straight apostrophes, and without invisible characters.
-pub fn parse_name(text: Str) -> Text {
+// Returns a name, or a whole line, in the one spelling that's stored and compared: in lower case,
+// with single spaces and straight apostrophes, and without invisible characters.
+pub fn normalize(text: Str) -> Text {
   visible = unicode.split_where(text, is_ignored).join("")
   straight = visible.replace("’", "'").replace("‘", "'")
   unicode.words(unicode.name_key(straight)).join(" ")
@@ -52,9 +52,9 @@ pub fn parse_fish_length(text: Str) -> Length? {
 
 pub fn length_text(length: Length) -> Text { length.text().without_trailing_zeros() }
 
-expect parse_name("  Lake \t TROUT ") == "lake trout"
-expect parse_name("lake\u{a0}trout") == "lake trout"  // as pasted from a web page
-expect parse_name("DORÉ") == parse_name("dore\u{301}")
+expect normalize("  Lake \t TROUT ") == "lake trout"
+expect normalize("lake\u{a0}trout") == "lake trout"  // as pasted from a web page
+expect normalize("DORÉ") == normalize("dore\u{301}")
 expect parse_length("17.125") == 17.125
 expect parse_length(each("", ".", "-3", "1e2", "17in", "1.2.3", "17.0625")) is none
 expect (length_text(20), length_text(17.5)) == ("20", "17.5")
