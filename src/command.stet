@@ -1,8 +1,8 @@
 // Reads a line that the angler has typed.
 import ./amendment { Amendment }
 import ./entry { Disposal, Entry, Fate, Fish, FishCount, Removal, SingleRemoval }
-import ./rules { Length, Rule }
-import ./words { parse_fish_length, normalize }
+import ./rules { Length, Rule, has_species }
+import ./words { normalize, parse_fish_length }
 
 // Entries are numbered from 1.
 pub type Change = record(Entry) | amend(number: Int, Amendment)
@@ -61,7 +61,7 @@ fn parse_change(words: [Str], rules: [Rule]) -> Change {
 }
 
 fn is_catch_of_named_species(words: [Str], rules: [Rule]) -> Bool {
-  split_catch(words) is some(fish) and rules.any(rule => rule.is_species(fish.species))
+  split_catch(words) is some(fish) and has_species(rules, fish.species)
 }
 
 // A catch whose length hasn't been read yet.

@@ -232,7 +232,7 @@ fn Ledger.refusal(self, entry: Entry) -> Refusal? {
   }
 
   species = try entry.species()
-  if not @knows(species) { return :unknown_species(species) }
+  if not @has_species(species) { return :unknown_species(species) }
   for tally in @tallies {
     if tally.refusal(entry, @cooler) is some(refusal) { return refusal }
   }
@@ -242,7 +242,9 @@ fn Ledger.refusal(self, entry: Entry) -> Refusal? {
 
 pub fn Ledger.day(self) -> Int { 1 + @entries.count(entry => entry is :next_day) }
 
-fn Ledger.knows(self, species: Str) -> Bool {
+// This is `rules.has_species`, without the copy of every rule that `@rules()` would make for each
+// entry.
+fn Ledger.has_species(self, species: Str) -> Bool {
   @tallies.any(tally => tally.rule.is_species(species))
 }
 

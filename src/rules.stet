@@ -38,3 +38,7 @@ pub fn Rule.slot_at(self, length: Length) -> Slot? {
 
 // Whether this is the species' own rule, which every species in the rules has.
 pub fn Rule.is_species(self, species: Str) -> Bool { @scope is :species(_) and @name == species }
+
+pub fn has_species(rules: [Rule], species: Str) -> Bool {
+  rules.any(rule => rule.is_species(species))
+}

@@ -4,8 +4,8 @@
 //     group walleye and sauger = walleye + sauger: daily 6, possession 12
 //     size walleye over 28: daily 1, possession 2
 import ./entry { Fate }
-import ./rules { Limit, Rule, Slot }
-import ./words { length_text, parse_fish_length, parse_length, normalize, split_lines }
+import ./rules { Limit, Rule, Slot, has_species }
+import ./words { length_text, normalize, parse_fish_length, parse_length, split_lines }
 
 pub type Mistake = in_line(number: Int, reason: Text) | no_species
 
@@ -84,7 +84,7 @@ fn parse_group(text: Str, above: [Rule]) -> Rule {
   var members = List<Text>()
   for written in listed.split('+') {
     member = checked_name(written)
-    if not above.any(rule => rule.is_species(member)) {
+    if not has_species(above, member) {
       fail BadLine { reason: "'{member}' isn't a species on an earlier line" }
     }
 

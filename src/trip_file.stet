@@ -7,7 +7,7 @@ import ./entry { Entry, Fish, Removal, SingleRemoval }
 import ./last_seen { LastSeen }
 import ./law
 import ./ledger { Conflict, Ledger }
-import ./rules { Rule }
+import ./rules { Rule, has_species }
 import ./words { normalize }
 
 pub type TripFile { path: Path, pub readonly rules: List<Rule>, seen: LastSeen }
@@ -100,7 +100,7 @@ fn decode(saved: [u8], rules: [Rule]) -> Ledger {
 fn respelled(entry: Entry, rules: [Rule]) -> Entry {
   claim if law.is_named(entry, rules) { result == entry }
 
-  if entry.species() is some(name) and rules.any(rule => rule.is_species(name)) { return entry }
+  if entry.species() is some(name) and has_species(rules, name) { return entry }
   match entry {
     :caught(fish) => :caught(Fish { ..fish, species: normalize(fish.species) })
     :removed(removal) => :removed(Removal { ..removal, species: normalize(removal.species) })
