@@ -3,68 +3,9 @@ import ./amendment { Amendment }
 import ./cooler { Cooler }
 import ./entry { Entry }
 import ./law
+import ./refusal { Conflict, Refusal }
 import ./rules { Length, Rule, Slot }
-
-// How many fish count toward one rule.
-pub data Tally { rule: Rule, today: Int = 0, held: Int = 0 }
-
-spec fn Tally.adds_up(self, entries: [Entry]) -> Bool {
-  @today == law.kept_today(entries, @rule) and @held == law.in_possession(entries, @rule)
-}
-
-pub type Refusal =
-  | unknown_species(species: Text)
-  | in_slot(species: Text, Slot)
-  | daily_limit(name: Text, limit: Int)
-  | possession_limit(name: Text, limit: Int)
-  | too_few_held(species: Text, held: Int)
-  | no_such_fish(species: Text, Length)
-
-// Whether all that the refusal says is so, of an entry that would follow `earlier`.
-spec fn Refusal.is_true(self, earlier: [Entry], entry: Entry, rules: [Rule]) -> Bool {
-  if self is :unknown_species(species) {
-    law.is_about(entry, species) and not law.is_named(entry, rules)
-  } else {
-    any rule in rules { @cites(rule, earlier, entry) }
-  }
-}
-
-// Whether the refusal quotes this rule correctly, and the entry would break the part that's quoted.
-spec fn Refusal.cites(self, rule: Rule, earlier: [Entry], entry: Entry) -> Bool {
-  match self {
-    :unknown_species(_) => false
-    :in_slot(species, slot) => species == rule.name
-      and rule.scope is :species(slots)
-      and slots.has(slot)
-      and entry is :caught(fish)
-      and fish.fate is :kept
-      and fish.species == species
-      and slot.shortest <= fish.length <= slot.longest
-    :daily_limit(name, limit) =>
-      name == rule.name and rule.daily == limit and law.kept_today(earlier + [entry], rule) > limit
-    :possession_limit(name, limit) => name == rule.name
-      and rule.possession == limit
-      and law.in_possession(earlier + [entry], rule) > limit
-    :too_few_held(name, held) => name == rule.name
-      and held == law.in_possession(earlier, rule)
-      and law.in_possession(earlier + [entry], rule) < 0
-    :no_such_fish(species, length) => entry is :removed_one(fish)
-      and fish.species == species
-      and fish.length == length
-      and not law.cooler(earlier, species).has(length)
-  }
-}
-
-// The first entry of a list that breaks a rule. They're numbered from 1.
-pub data Conflict { number: Int, entry: Entry, refusal: Refusal }
-
-// Whether the conflict's entry is at this index, is the first to break a rule, and breaks that one.
-pub spec fn Conflict.is_at(self, index: Int, entries: [Entry], rules: [Rule]) -> Bool {
-  0 <= index < entries.size
-    and entries[index] == @entry
-    and law.is_lawful(entries[..index], rules)
-    and @refusal.is_true(entries[..index], @entry, rules)
-}
+import ./tally { Tally }
 
 pub type Ledger {
   pub readonly entries: List<Entry>,
@@ -259,18 +200,18 @@ pub fn Ledger.room_for(self, species: Str) -> Int? {
   var room: Int? = none
   for at, tally in @tallies {
     invariant every earlier in @tallies[..at] {
-      if law.is_unavoidable(earlier.rule, species, @rules()) and earlier.room() is some(left) {
+      if law.is_unavoidable(earlier.rule, species, @rules()) and room_under(earlier) is some(left) {
         room is some(least) and least <= left
       }
     }
 
     invariant if room is some(least) {
       any earlier in @tallies[..at] {
-        law.is_unavoidable(earlier.rule, species, @rules()) and earlier.room() == least
+        law.is_unavoidable(earlier.rule, species, @rules()) and room_under(earlier) == least
       }
     }
 
-    if @is_unavoidable(tally.rule, species) { room = tighter(room, tally.room()) }
+    if @is_unavoidable(tally.rule, species) { room = tighter(room, room_under(tally)) }
   }
 
   room
@@ -322,53 +263,9 @@ fn tighter(a: Int?, b: Int?) -> Int? {
   if a is some(first) and b is some(second) { min(first, second) } else { a else b }
 }
 
-fn Tally.room(self) -> Int? {
-  tighter(@rule.daily.map(limit => limit - @today), @rule.possession.map(limit => limit - @held))
-}
-
-fn Tally.refusal(self, entry: Entry, cooler: Cooler) -> Refusal? {
-  match entry {
-    :caught(fish) if fish.fate is :kept and @rule.counts(fish.species, fish.length) =>
-      @refusal_to_keep(fish.length)
-    :removed_one(fish)
-      if @rule.is_species(fish.species) and not cooler.lengths(fish.species).has(fish.length) =>
-        :no_such_fish(fish.species, fish.length)
-    _ if @leaving(entry, cooler) > @held => :too_few_held(@rule.name, @held)
-    else => none
-  }
-}
-
-// How many of the fish that count toward the rule the entry would take out of the cooler.
-fn Tally.leaving(self, entry: Entry, cooler: Cooler) -> Int {
-  match entry {
-    :removed(removal) if @rule.covers(removal.species) => if @rule.scope is :size(_, over) {
-      cooler.lengths(removal.species).first_items(removal.count).count(length => length > over)
-    } else {
-      removal.count
-    }
-    :removed_one(fish) if @rule.counts(fish.species, fish.length) => 1
-    else => 0
-  }
-}
-
-fn Tally.refusal_to_keep(self, length: Length) -> Refusal? {
-  if @rule.slot_at(length) is some(slot) { return :in_slot(@rule.name, slot) }
-  if @rule.daily is some(limit) and @today >= limit { return :daily_limit(@rule.name, limit) }
-  if @rule.possession is some(limit) and @held >= limit {
-    return :possession_limit(@rule.name, limit)
-  }
-
-  none
-}
-
-// The cooler is as it was before the entry.
-fn Tally.count(edit self, entry: Entry, cooler: Cooler) {
-  match entry {
-    :caught(fish) => if fish.fate is :kept and @rule.counts(fish.species, fish.length) {
-      @today += 1
-      @held += 1
-    }
-    :removed(_) | :removed_one(_) => @held -= @leaving(entry, cooler)
-    :next_day => @today = 0
-  }
+fn room_under(tally: Tally) -> Int? {
+  tighter(
+    tally.rule.daily.map(limit => limit - tally.today),
+    tally.rule.possession.map(limit => limit - tally.held),
+  )
 }

@@ -5,7 +5,9 @@ import printf
 import unicode
 import ./amendment { Amendment }
 import ./entry { Entry }
-import ./ledger { Conflict, Ledger, Refusal, Tally }
+import ./ledger { Ledger }
+import ./refusal { Conflict, Refusal }
+import ./tally { Tally }
 import ./words { length_text }
 
 pub const outside_change =

@@ -6,7 +6,8 @@ import system { FsError }
 import ./entry { Entry, Fish, Removal, SingleRemoval }
 import ./last_seen { LastSeen }
 import ./law
-import ./ledger { Conflict, Ledger }
+import ./ledger { Ledger }
+import ./refusal { Conflict }
 import ./rules { Rule, has_species }
 import ./words { normalize }
 
