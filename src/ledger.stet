@@ -4,7 +4,7 @@ import ./cooler { Cooler }
 import ./entry { Entry }
 import ./law
 import ./refusal { Conflict, Refusal }
-import ./rules { Length, Rule, Slot }
+import ./rules { Rule }
 import ./tally { Tally }
 
 pub type Ledger {
@@ -187,85 +187,4 @@ pub fn Ledger.day(self) -> Int { 1 + @entries.count(entry => entry is :next_day)
 // entry.
 fn Ledger.has_species(self, species: Str) -> Bool {
   @tallies.any(tally => tally.rule.is_species(species))
-}
-
-// How many more of the species may be kept today, under all the limits that no fish of it could
-// avoid. Returns none if there's no such limit.
-pub fn Ledger.room_for(self, species: Str) -> Int? {
-  claim match result {
-    some(room) => room >= 0 and @has_room(species, room) and not @has_room(species, room + 1)
-    none => every more: Int { @has_room(species, more) }
-  }
-
-  var room: Int? = none
-  for at, tally in @tallies {
-    invariant every earlier in @tallies[..at] {
-      if law.is_unavoidable(earlier.rule, species, @rules()) and room_under(earlier) is some(left) {
-        room is some(least) and least <= left
-      }
-    }
-
-    invariant if room is some(least) {
-      any earlier in @tallies[..at] {
-        law.is_unavoidable(earlier.rule, species, @rules()) and room_under(earlier) == least
-      }
-    }
-
-    if @is_unavoidable(tally.rule, species) { room = tighter(room, room_under(tally)) }
-  }
-
-  room
-}
-
-spec fn Ledger.has_room(self, species: Str, more: Int) -> Bool {
-  every tally in @tallies {
-    if law.is_unavoidable(tally.rule, species, @rules()) {
-      law.has_room(@entries, tally.rule, more)
-    }
-  }
-}
-
-// Whether every fish of the species that the slots let the angler keep counts toward the rule.
-fn Ledger.is_unavoidable(self, rule: Rule, species: Str) -> Bool {
-  claim result == law.is_unavoidable(rule, species, @rules())
-
-  if not rule.covers(species) { return false }
-  :size(_, over) = rule.scope else return true
-  var protected: Length = 0  // as is every length below it
-  while protected < over {
-    invariant protected >= 0 and every length: Length {
-      if 0 < length <= protected { law.is_protected(species, length, @rules()) }
-    }
-
-    slot = @slot_at(species, protected + Length.units(1)) else return false
-    protected = slot.longest
-  }
-
-  true
-}
-
-fn Ledger.slot_at(self, species: Str, length: Length) -> Slot? {
-  claim (result is not none) == law.is_protected(species, length, @rules())
-  claim if result is some(slot) {
-    length <= slot.longest and every other: Length {
-      if length <= other <= slot.longest { law.is_protected(species, other, @rules()) }
-    }
-  }
-
-  for tally in @tallies {
-    if tally.rule.is_species(species) and tally.rule.slot_at(length) is some(slot) { return slot }
-  }
-
-  none
-}
-
-fn tighter(a: Int?, b: Int?) -> Int? {
-  if a is some(first) and b is some(second) { min(first, second) } else { a else b }
-}
-
-fn room_under(tally: Tally) -> Int? {
-  tighter(
-    tally.rule.daily.map(limit => limit - tally.today),
-    tally.rule.possession.map(limit => limit - tally.held),
-  )
 }

@@ -1,4 +1,5 @@
 import ./entry { Fish, FishCount, Removal, SingleRemoval }
+import ./rules { Length, Slot }
 import ./rules_file
 
 const season = """
@@ -9,7 +10,7 @@ const season = """
   species carp: no limit
   """
 
-fn keep(species: Str, length: Length = 15) -> Entry {
+pub fn keep(species: Str, length: Length = 15) -> Entry {
   :caught(Fish { species, length, fate: :kept })
 }
 
@@ -19,7 +20,7 @@ fn eat(count: FishCount, species: Str) -> Entry {
   :removed(Removal { species, count, disposal: :ate })
 }
 
-fn ledger_with(entries: [Entry]) -> Ledger {
+pub fn ledger_with(entries: [Entry]) -> Ledger {
   var ledger = Ledger.new(rules_file.parse(season))
   for entry in entries { ledger.record(entry) }
   ledger
@@ -63,14 +64,6 @@ test "only fish in the cooler can be eaten" {
 expect ledger_with([keep("sturgeon")]) fails Refusal.daily_limit("sturgeon", 0)
 expect ledger_with([release("waleye")]) fails Refusal.unknown_species("waleye")
 expect ledger_with([keep("both")]) fails Refusal.unknown_species("both")
-
-test "the room for a species is that of its tightest limit" {
-  expect ledger_with([]).room_for("walleye") == 2
-  expect ledger_with([keep("sauger"), keep("sauger")]).room_for("walleye") == 1
-  expect ledger_with([keep("walleye"), keep("walleye"), :next_day]).room_for("walleye") == 1
-  expect ledger_with([]).room_for("sturgeon") == 0
-  expect ledger_with([keep("carp")]).room_for("carp") is none
-}
 
 test "a correction is checked as of its own day" {
   var ledger = ledger_with([keep("walleye"), keep("walleye"), release("walleye"), :next_day])
@@ -197,31 +190,4 @@ test "a small fish can't be inserted if a count would take it in place of a big 
 
   ledger.amend(4, :insert(keep("walleye", 17)))
   expect ledger.cooler.lengths("walleye") == [17, 30, 31]
-}
-
-type Tiny = Int where 0 <= it <= 6
-
-// The lengths are so small that every one of them can be tried.
-test "the room is the most fish of any one length that would be accepted" (
-  ends: List<(Tiny, Tiny)>,
-  sizes: List<(Tiny, Tiny)>,
-) {
-  slots = ends.first_items(4)
-    .map(((a, b)) => Slot { shortest: Length.units(min(a, b)), longest: Length.units(max(a, b)) })
-  var rules: List<Rule> = [Rule { name: "pike", scope: :species(slots), daily: 7 }]
-  for (over, daily) in sizes.first_items(3) {
-    rules.push(Rule { name: "big", scope: :size(["pike"], Length.units(over)), daily })
-  }
-
-  var most = 0
-  for units in 1..=7 {
-    var ledger = Ledger.new(rules)
-    for _ in 0..8 {
-      ledger.record(keep("pike", Length.units(units))) catch _ {}
-    }
-
-    most = max(most, ledger.entries.size)
-  }
-
-  expect Ledger.new(rules).room_for("pike") == most
 }

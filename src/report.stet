@@ -6,6 +6,7 @@ import unicode
 import ./amendment { Amendment }
 import ./entry { Entry }
 import ./ledger { Ledger }
+import ./may_keep { room_for }
 import ./refusal { Conflict, Refusal }
 import ./tally { Tally }
 import ./words { length_text }
@@ -86,7 +87,7 @@ fn remaining_row(ledger: Ledger, tally: Tally) -> List<Text> {
     "today {usage(tally.today, rule.daily)}",
     "possession {usage(tally.held, rule.possession)}",
   ]
-  if rule.scope is :species(_) and ledger.room_for(rule.name) is some(room) {
+  if rule.scope is :species(_) and room_for(ledger, rule.name) is some(room) {
     row.push("may keep {room}")
   }
 
