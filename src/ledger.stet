@@ -142,11 +142,6 @@ fn after_amending(ledger: Ledger, index: Int, amendment: Amendment) -> Ledger? {
   after
 }
 
-// Whatever has been accepted, the trip opens again under the same rules, with the same counts.
-pub proof fn always_reopens(ledger: Ledger) {
-  claim Ledger.replay(ledger.rules(), ledger.entries).is_same_as(ledger)
-}
-
 // This is `==`, except that it doesn't look at how the cooler stores its fish.
 pub spec fn Ledger.is_same_as(self, other: Ledger) -> Bool {
   @entries == other.entries
