@@ -1,5 +1,6 @@
-// What it means for a trip to obey the rules, in the terms that the ledger's claims use. This is
-// worked out from the entries alone, and deliberately shares no code with the ledger.
+// What it means for a trip to obey the rules, in the terms that the claims use. This is worked out
+// from the entries alone, and deliberately shares no code with the ledger. What follows from these
+// terms is proved in guarantees.stet.
 import ./amendment { Amendment }
 import ./entry { Entry }
 import ./rules { Length, Rule }
@@ -163,112 +164,14 @@ pub spec fn amended(entries: [Entry], index: Int, amendment: Amendment) -> [Entr
   }
 }
 
-// A trip that's lawful has been lawful all along.
-pub proof fn was_lawful(entries: [Entry], rules: [Rule], end: Int) {
-  require 0 <= end <= entries.size
-  claim if is_lawful(entries, rules) { is_lawful(entries[..end], rules) }
-
-  if end < entries.size { was_lawful(entries[..entries.size - 1], rules, end) }
-}
-
-// What a warden would look for: no protected fish anywhere in the trip, and at no moment more fish
-// than are allowed, or more gone than were kept.
-pub proof fn passes_inspection(entries: [Entry], rule: Rule) {
-  require is_obeyed(entries, rule)
-  claim every entry in entries { not keeps_protected_fish(entry, rule) }
-  claim every end in 0..=entries.size { is_within_limits(entries[..end], rule) }
-
-  if entries.size > 0 { passes_inspection(entries[..entries.size - 1], rule) }
-}
-
-// However a day is sliced, and whatever is eaten during it, no more than the bag is kept in it.
-pub proof fn no_day_is_over_the_bag(entries: [Entry], rule: Rule, start: Int, end: Int) {
-  require is_obeyed(entries, rule), 0 <= start <= end <= entries.size
-  require every i in start..end { entries[i] is not :next_day }
-  claim if rule.daily is some(limit) {
-    entries[start..end].sum(entry => kept(entry, rule)) <= limit
-  }
-
-  passes_inspection(entries, rule)
-  today_counts_the_stretch(entries, rule, start, end)
-}
-
-proof fn today_counts_the_stretch(entries: [Entry], rule: Rule, start: Int, end: Int) {
-  require 0 <= start <= end <= entries.size
-  require every i in start..end { entries[i] is not :next_day }
-  claim entries[start..end].sum(entry => kept(entry, rule)) <= kept_today(entries[..end], rule)
-
-  if start < end { today_counts_the_stretch(entries, rule, start, end - 1) }
-}
-
-// One fish can avoid all the limits that can be avoided, so the room under the others is real.
-pub proof fn shortest_fish_avoids_the_rest(
-  rules: [Rule],
-  rule: Rule,
-  species: Str,
-  length: Length,
-) {
-  require length > 0 and not is_protected(species, length, rules)
-  require every shorter: Length {
-    if 0 < shorter < length { is_protected(species, shorter, rules) }
-  }
-
-  claim counts(rule, species, length) == is_unavoidable(rule, species, rules)
-}
-
-// A kept fish goes in, a named one comes out, a count takes that many of the shortest, and no other
-// fish appears, vanishes or changes its length.
-pub proof fn no_fish_goes_astray(earlier: [Entry], entry: Entry, species: Str, length: Length) {
-  spec before = cooler(earlier, species)
-  spec after = cooler(earlier + [entry], species)
-  spec gained = after.count(each => each == length) - before.count(each => each == length)
-  claim match entry {
-    :caught(fish) if fish.species == species and fish.fate is :kept => gained
-      == if fish.length == length { 1 } else { 0 }
-    :removed_one(fish) if fish.species == species and before.has(fish.length) => gained
-      == if fish.length == length { -1 } else { 0 }
-    :removed(removal) if removal.species == species => if removal.count <= before.size {
-      after == before[removal.count..] and every gone in before[..removal.count] {
-        every left in after { gone <= left }
-      }
-    }
-    else => after == before
-  }
-}
-
 // The fish of these species that are in the cooler, and count toward the rule.
 pub spec fn found_in_cooler(entries: [Entry], rule: Rule, names: [Text]) -> Int {
   last = names.last() else return 0
   found_in_cooler(entries, rule, names[..names.size - 1]) + found_of(entries, rule, last)
 }
 
-spec fn found_of(entries: [Entry], rule: Rule, species: Str) -> Int {
+pub spec fn found_of(entries: [Entry], rule: Rule, species: Str) -> Int {
   cooler(entries, species).count(length => counts(rule, species, length))
-}
-
-// A warden who counts the cooler, a species at a time, finds what the ledger says is in possession.
-pub proof fn possession_is_in_the_cooler(
-  entries: [Entry],
-  rules: [Rule],
-  rule: Rule,
-  names: [Text],
-) {
-  require is_lawful(entries, rules)
-  require every j in 0..names.size {
-    every i in 0..j { names[i] != names[j] }
-  }
-
-  require every named in rules {
-    if named.scope is :species(_) { names.has(named.name) }
-  }
-
-  claim in_possession(entries, rule) == found_in_cooler(entries, rule, names)
-
-  if entries.size > 0 {
-    possession_is_in_the_cooler(entries[..entries.size - 1], rules, rule, names)
-    only_held_fish_leave(entries, rules)
-    found_follows_the_entry(entries, rule, names)
-  }
 }
 
 // Whether the cooler has all the fish that the entry takes out of it.
@@ -277,66 +180,5 @@ pub spec fn can_supply(earlier: [Entry], entry: Entry) -> Bool {
     :removed(removal) => removal.count <= cooler(earlier, removal.species).size
     :removed_one(fish) => cooler(earlier, fish.species).has(fish.length)
     else => true
-  }
-}
-
-pub proof fn species_count_is_the_coolers(entries: [Entry], rule: Rule) {
-  require is_obeyed(entries, rule), rule.scope is :species(_)
-  claim in_possession(entries, rule) == cooler(entries, rule.name).size
-
-  if entries.size > 0 {
-    species_count_is_the_coolers(entries[..entries.size - 1], rule)
-  }
-}
-
-pub proof fn only_held_fish_leave(entries: [Entry], rules: [Rule]) {
-  require is_lawful(entries, rules), entries.size > 0
-
-  spec earlier = entries[..entries.size - 1]
-  spec last = entries[entries.size - 1]
-  claim can_supply(earlier, last)
-
-  prove every rule in rules {
-    if names_species(rule, last) { can_supply(earlier, last) }
-  } by {
-    if names_species(rule, last) { species_count_is_the_coolers(earlier, rule) }
-  }
-}
-
-proof fn found_of_follows_the_entry(entries: [Entry], rule: Rule, species: Str) {
-  require entries.size > 0
-
-  spec earlier = entries[..entries.size - 1]
-  spec last = entries[entries.size - 1]
-
-  require can_supply(earlier, last)
-
-  claim found_of(entries, rule, species)
-    == found_of(earlier, rule, species)
-      + if is_about(last, species) { kept(last, rule) - removed(earlier, last, rule) } else { 0 }
-}
-
-proof fn found_follows_the_entry(entries: [Entry], rule: Rule, names: [Text]) {
-  require entries.size > 0
-
-  spec earlier = entries[..entries.size - 1]
-  spec last = entries[entries.size - 1]
-
-  require can_supply(earlier, last)
-  require every j in 0..names.size {
-    every i in 0..j { names[i] != names[j] }
-  }
-
-  claim found_in_cooler(entries, rule, names)
-    == found_in_cooler(earlier, rule, names)
-      + if any name in names { is_about(last, name) } {
-        kept(last, rule) - removed(earlier, last, rule)
-      } else {
-        0
-      }
-
-  if names.last() is some(name) {
-    found_follows_the_entry(entries, rule, names[..names.size - 1])
-    found_of_follows_the_entry(entries, rule, name)
   }
 }

@@ -5,6 +5,7 @@ import ./entry { Entry }
 import ./law
 import ./refusal { Conflict, Refusal }
 import ./rules { Rule }
+import ./steps
 import ./tally { Tally }
 
 pub type Ledger {
@@ -35,7 +36,7 @@ pub fn Ledger.replay(rules: [Rule], entries: [Entry]) -> Ledger {
   for index, entry in entries {
     invariant ledger.entries == entries[..index] and ledger.rules() == rules
 
-    proof law.was_lawful(entries, rules, index + 1)
+    proof steps.was_lawful(entries, rules, index + 1)
     ledger.record(entry) catch refusal { fail Conflict { number: index + 1, entry, refusal } }
   }
 
@@ -65,7 +66,7 @@ pub fn Ledger.record(edit self, entry: Entry) {
 
   if @refusal(entry) is some(refusal) { fail refusal }
   spec rules = @rules()
-  prove law.can_supply(@entries, entry) by { law.only_held_fish_leave(@entries + [entry], rules) }
+  prove law.can_supply(@entries, entry) by { steps.only_held_fish_leave(@entries + [entry], rules) }
   for edit tally in @tallies { tally.count(entry, @cooler) }
   @cooler.apply(entry)
   @entries.push(entry)
@@ -110,14 +111,14 @@ pub fn Ledger.amend(edit self, index: Int, amendment: Amendment) {
   self = Ledger.replay(@rules(), entries) catch conflict {
     // The entries before the amended one were lawful, and still are.
     prove conflict.number > index by {
-      if conflict.number <= index { law.was_lawful(@entries, @rules(), conflict.number) }
+      if conflict.number <= index { steps.was_lawful(@entries, @rules(), conflict.number) }
     }
 
     // A later entry is blamed just when the trip is lawful up to and including the one at `index`.
     prove if amendment is :insert(entry) { entries[..index + 1] == @entries[..index] + [entry] }
     prove (conflict.number > index + 1) == law.is_lawful(entries[..index + 1], @rules()) by {
       if conflict.number > index + 1 {
-        law.was_lawful(entries[..conflict.number - 1], @rules(), index + 1)
+        steps.was_lawful(entries[..conflict.number - 1], @rules(), index + 1)
       }
     }
 
@@ -125,34 +126,11 @@ pub fn Ledger.amend(edit self, index: Int, amendment: Amendment) {
   }
 }
 
-// An entry that has just been inserted can always be deleted, and then the trip is as it was.
-pub proof fn deleting_undoes_inserting(ledger: Ledger, index: Int, entry: Entry) {
-  require 0 <= index < ledger.entries.size
-  claim if after_amending(ledger, index, :insert(entry)) is some(longer) {
-    after_amending(longer, index, :delete) is some(after) and after.is_same_as(ledger)
-  }
-}
-
-// A claim can't call a function that edits its argument. Returns none if the amendment is refused.
-fn after_amending(ledger: Ledger, index: Int, amendment: Amendment) -> Ledger? {
-  require 0 <= index < ledger.entries.size
-
-  var after = copy ledger
-  after.amend(index, amendment) catch _ { return none }
-  after
-}
-
 // This is `==`, except that it doesn't look at how the cooler stores its fish.
 pub spec fn Ledger.is_same_as(self, other: Ledger) -> Bool {
   @entries == other.entries
     and @tallies == other.tallies
     and every species: Text { @cooler.lengths(species) == other.cooler.lengths(species) }
-}
-
-// The latest entry can always be deleted, so a slip never leaves the angler stuck.
-pub proof fn can_take_back(ledger: Ledger) {
-  require ledger.entries.size > 0
-  claim law.is_lawful(law.amended(ledger.entries, ledger.entries.size - 1, :delete), ledger.rules())
 }
 
 fn Ledger.refusal(self, entry: Entry) -> Refusal? {
