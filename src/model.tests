@@ -23,6 +23,8 @@ pub type Event =
   | eat_one(Kind, Halves)
   | sleep
 
+type Amendment = fix(Event) | insert(Event) | delete
+
 pub type Step =
   | add(Event)
   | add_then_sleep(Event)
@@ -233,10 +235,10 @@ pub fn Model.new(take season: List<Regulation>, steps: [Step]) -> Model {
         model.add(:keep_halves(kind, halves))
       }
       :eat_held(at) => model.eat_held(at)
-      :fix(number, event) => model.correct("fix {number} {event.typed()}", number, [event])
-      :insert(number, event) => model.insert(number, event)
+      :fix(number, event) => model.amend(number, :fix(event))
+      :insert(number, event) => model.amend(number, :insert(event))
       :insert_then_delete(number, event) => model.insert_then_delete(number, event)
-      :delete(number) => model.correct("delete {number}", number, [])
+      :delete(number) => model.amend(number, :delete)
       :status => model.show("status", model.status())
       :cooler => model.show("cooler", model.cooler())
     }
@@ -299,44 +301,31 @@ fn Model.add(edit self, event: Event) {
   @answers.push(Answer { line, first: "Logged #{@trip.size}: {line}", rest })
 }
 
-// Puts one event, or none, in place of the one that has this number.
-fn Model.correct(edit self, line: Str, number: Int, events: [Event]) {
+fn Model.amend(edit self, number: Int, amendment: Amendment) {
+  line = match amendment {
+    :fix(event) => "fix {number} {event.typed()}"
+    :insert(event) => "insert {number} {event.typed()}"
+    :delete => "delete {number}"
+  }
+
   if number < 1 or number > @trip.size {
     return @answers.push(Answer { line, first: "Refused: there's no entry #{number}." })
   }
 
-  wanted = @trip[..number - 1] + events + @trip[number..]
-  var numbers = List.filled_by(@trip.size, index => index + 1)
-  if events.is_empty() { _ = numbers.remove(number - 1) }
-  for index, event in wanted {
-    reasons = @broken_by(wanted[..index], event)
-    if reasons.is_empty() { continue }
-    blamed = "#{numbers[index]}, {event.typed()}"
-    refusal = "Refused: {blamed}, would break a rule: {reasons[0]}."
-    return @answers.push(Answer { line, first: refusal, rest: @rows(event.kind()) })
+  was = @trip[number - 1]
+  (in_its_place, first): (List<Event>, Text) = match amendment {
+    :fix(event) => ([event], "Fixed #{number}: {event.typed()} (it was {was.typed()})")
+    :insert(event) =>
+      ([event, was], "Inserted #{number}: {event.typed()} (later entries move down)")
+    :delete if number == @trip.size => ([], "Deleted #{number}: {was.typed()}")
+    :delete => ([], "Deleted #{number}: {was.typed()} (later entries move up)")
   }
 
-  was = @trip[number - 1].typed()
-  first = match events {
-    [event] => "Fixed #{number}: {event.typed()} (it was {was})"
-    _ if number == @trip.size => "Deleted #{number}: {was}"
-    else => "Deleted #{number}: {was} (later entries move up)"
-  }
-
-  @trip = wanted
-  @answers.push(Answer { line, first, rest: @status() })
-}
-
-fn Model.insert(edit self, number: Int, event: Event) {
-  line = "insert {number} {event.typed()}"
-  if number < 1 or number > @trip.size {
-    return @answers.push(Answer { line, first: "Refused: there's no entry #{number}." })
-  }
-
-  // It's as if the event had been typed at that point, and then each later one again.
+  // It's as if those had been typed at that point, and then each later event again. Each is blamed
+  // by the number that the angler sees.
   var trip = copy @trip[..number - 1]
-  var to_type: List<(Int, Event)> = [(number, event)]
-  for later in number..=@trip.size { to_type.push((later, @trip[later - 1])) }
+  var to_type = in_its_place.map(event => (number, event))
+  for index in number..@trip.size { to_type.push((index + 1, @trip[index])) }
   for (shown, next) in to_type {
     if @broken_by(trip, next) is [reason, ..] {
       refusal = "Refused: #{shown}, {next.typed()}, would break a rule: {reason}."
@@ -347,14 +336,13 @@ fn Model.insert(edit self, number: Int, event: Event) {
   }
 
   @trip = trip
-  first = "Inserted #{number}: {event.typed()} (later entries move down)"
   @answers.push(Answer { line, first, rest: @status() })
 }
 
 fn Model.insert_then_delete(edit self, number: Int, event: Event) {
   before = copy @trip
-  @insert(number, event)
-  if @trip != before { @correct("delete {number}", number, []) }
+  @amend(number, :insert(event))
+  if @trip != before { @amend(number, :delete) }
   expect @trip == before
 }
 
