@@ -1,6 +1,7 @@
 // Drawn trips, in fixed and in drawn seasons, have to be answered as the slow model says.
 import server/scenarios
-import ../model { DrawnSeason, DrawnSizes, Model, Step }
+import ../drawn { DrawnSeason, DrawnSizes, Step, model_after, sized_season, tight_season }
+import ../model { Model }
 import ./helpers/tool { answers, with_tool }
 
 with scenarios
@@ -13,18 +14,18 @@ fn check_against(expected: Model) {
 }
 
 test "any trip is answered as the model says" (steps: List<Step>) {
-  check_against(Model(model.tight_season, steps))
+  check_against(model_after(tight_season, steps))
 }
 
 test "any trip in any season is answered as the model says" (
   drawn: DrawnSeason,
   steps: List<Step>,
 ) {
-  check_against(Model(drawn.regulations(), steps))
+  check_against(model_after(drawn.regulations(), steps))
 }
 
 test "any trip under size limits is answered as the model says" (steps: List<Step>) {
-  check_against(Model(model.sized_season, steps))
+  check_against(model_after(sized_season, steps))
 }
 
 test "any trip under any size limits is answered as the model says" (
@@ -32,5 +33,5 @@ test "any trip under any size limits is answered as the model says" (
   sizes: DrawnSizes,
   steps: List<Step>,
 ) {
-  check_against(Model(sizes.added_to(drawn.regulations()), steps))
+  check_against(model_after(sizes.added_to(drawn.regulations()), steps))
 }
