@@ -1,7 +1,7 @@
 // The trips and seasons that are drawn for the model. The cases and ranges here set how often a
 // trip reaches each limit.
 import ./model {
-  Catch, Event, Kind, Model, Regulation, cooler_after, largest_limit, longest_halves,
+  Catch, Event, Kind, Model, Regulation, Subject, cooler_after, largest_limit, longest_halves,
   shortest_halves,
 }
 
@@ -89,22 +89,27 @@ fn take_step(edit model: Model, step: Step) {
 }
 
 // Its limits are small, so that short trips reach them.
-pub const tight_season: List<Regulation> = [
-  Regulation { name: "bass", kinds: [:bass], daily: 1, possession: 2, slots: [(12, 15)] },
-  Regulation { name: "crappie", kinds: [:crappie], daily: 2, possession: 2 },
-  Regulation { name: "panfish", kinds: [:bass, :crappie], is_group: true, daily: 2, possession: 3 },
-]
+pub fn tight_season() -> List<Regulation> {
+  [
+    Regulation { subject: :species(:bass), daily: 1, possession: 2, slots: [(12, 15)] },
+    Regulation { subject: :species(:crappie), daily: 2, possession: 2 },
+    Regulation { subject: :group("panfish", [:bass, :crappie]), daily: 2, possession: 3 },
+  ]
+}
 
 // Only its size limits are tight, so that the cooler fills with fish of many lengths.
-pub const sized_season: List<Regulation> = [
-  Regulation { name: "bass", kinds: [:bass] },
-  Regulation { name: "bass over 13", kinds: [:bass], is_group: true, possession: 1, over: 13 },
-  Regulation { name: "crappie", kinds: [:crappie], slots: [(0, 12)] },
-  Regulation { name: "rock bass", kinds: [:rock_bass] },
-  Regulation { name: "all", kinds: Kind.all, is_group: true },
-  Regulation { name: "all over 15", kinds: Kind.all, is_group: true, daily: 1, over: 15 },
-  Regulation { name: "all over 12", kinds: Kind.all, is_group: true, possession: 3, over: 12 },
-]
+pub fn sized_season() -> List<Regulation> {
+  all: Subject = :group("all", Kind.all)
+  [
+    Regulation { subject: :species(:bass) },
+    Regulation { subject: :size(:species(:bass), 13), possession: 1 },
+    Regulation { subject: :species(:crappie), slots: [(0, 12)] },
+    Regulation { subject: :species(:rock_bass) },
+    Regulation { subject: all },
+    Regulation { subject: :size(all, 15), daily: 1 },
+    Regulation { subject: :size(all, 12), possession: 3 },
+  ]
+}
 
 type Bag = Int where 0 <= it <= largest_limit
 
@@ -123,11 +128,11 @@ pub data DrawnSeason {
 pub fn DrawnSeason.regulations(self) -> List<Regulation> {
   var season: List<Regulation> = [@bass.regulation(:bass), @crappie.regulation(:crappie)]
   if @rock_bass is some(drawn) { season.push(drawn.regulation(:rock_bass)) }
-  named = season.map(rule => rule.kinds[0])
   for index, (first, others, limits) in @groups.first_items(3) {
-    kinds = Set.of([first] + others).keys().filter(kind => named.has(kind))
+    kinds =
+      Set.of([first] + others).keys().filter(kind => season.any(rule => rule.is_species(kind)))
     if kinds.is_empty() { continue }
-    season.push(Regulation { ..limits.regulation("mix {index}", kinds), is_group: true })
+    season.push(limits.regulation(:group("mix {index}", kinds)))
   }
 
   season
@@ -140,16 +145,15 @@ pub fn DrawnSizes.added_to(self, plain: [Regulation]) -> List<Regulation> {
   var season = copy plain
   for (which, place, over, limits) in @lines.first_items(4) {
     limited = plain[Int(which) % plain.size]
-    name = "{limited.name} over {over}"
-    if season.any(rule => rule.name == name) { continue }
+    size = limits.regulation(:size(limited.subject, over))
+    if season.any(rule => rule.subject == size.subject) { continue }
     above = season.find(limited) else panic("no line is taken out")
-    size = Regulation { ..limits.regulation(name, limited.kinds), is_group: true, over }
     season.insert(above + 1 + Int(place) % (season.size - above), size)
   }
 
   for (kind, inches) in @minimums.first_items(2) {
     for edit rule in season {
-      if rule.name == kind.written { rule.slots.push((0, inches)) }
+      if rule.is_species(kind) { rule.slots.push((0, inches)) }
     }
   }
 
@@ -158,9 +162,9 @@ pub fn DrawnSizes.added_to(self, plain: [Regulation]) -> List<Regulation> {
 
 fn DrawnSpecies.regulation(self, kind: Kind) -> Regulation {
   slots = @slots.first_items(3).map(((a, b)) => (Int(min(a, b)), Int(max(a, b))))
-  Regulation { ..@limits.regulation(kind.written, [kind]), slots }
+  Regulation { ..@limits.regulation(:species(kind)), slots }
 }
 
-fn Limits.regulation(self, name: Str, kinds: [Kind]) -> Regulation {
-  Regulation { name, kinds, daily: @daily, possession: @possession }
+fn Limits.regulation(self, take subject: Subject) -> Regulation {
+  Regulation { subject, daily: @daily, possession: @possession }
 }

@@ -71,16 +71,37 @@ fn lengths_of(kind: Kind, cooler: [Catch]) -> List<Int> {
   cooler.filter(fish => fish.kind == kind).map(fish => fish.halves).sorted()
 }
 
+// The fish that a line of the rules is about.
+pub type Subject =
+  | species(Kind)
+  | group(name: Text, List<Kind>)
+  | size(Subject, over: Int)  // those of a species or a group that are longer than this
+
+fn Subject.name(self) -> Text {
+  match self {
+    :species(kind) => kind.written
+    :group(name, _) => name
+    :size(limited, over) => "{limited.name()} over {over}"
+  }
+}
+
+fn Subject.covers(self, kind: Kind) -> Bool {
+  match self {
+    :species(own) => own == kind
+    :group(_, kinds) => kinds.has(kind)
+    :size(limited, _) => limited.covers(kind)
+  }
+}
+
 // One line of the rules.
 pub data Regulation {
-  name: Text,
-  kinds: List<Kind>,
-  is_group: Bool = false,
+  subject: Subject,
   daily: Int? = none,
   possession: Int? = none,
   slots: List<(Int, Int)> = [],
-  over: Int? = none,  // for a size limit, which is otherwise like a group
 }
+
+pub fn Regulation.is_species(self, kind: Kind) -> Bool { @subject == :species(kind) }
 
 fn Regulation.written(self) -> Text {
   var terms = List<Text>()
@@ -88,13 +109,10 @@ fn Regulation.written(self) -> Text {
   if @possession is some(limit) { terms.push("possession {limit}") }
   for (low, high) in @slots { terms.push("slot {low}-{high}") }
   if terms.is_empty() { terms.push("no limit") }
-  members = @kinds.map(kind => copy kind.written).join(" + ")
-  heading = if @over is not none {
-    "size {@name}"
-  } else if @is_group {
-    "group {@name} = {members}"
-  } else {
-    "species {@name}"
+  heading = match @subject {
+    :species(kind) => "species {kind.written}"
+    :group(name, kinds) => "group {name} = {kinds.map(kind => copy kind.written).join(" + ")}"
+    :size(_, _) => "size {@subject.name()}"
   }
 
   "{heading}: {terms.join(", ")}"
@@ -112,7 +130,8 @@ fn Regulation.counts(self, trip: [Event]) -> (Int, Int) {
 }
 
 fn Regulation.limits(self, fish: Catch) -> Bool {
-  @kinds.has(fish.kind) and fish.halves > 2 * (@over else 0)
+  if @subject is :size(_, over) and fish.halves <= 2 * over { return false }
+  @subject.covers(fish.kind)
 }
 
 // What the program should print for a line.
@@ -216,35 +235,36 @@ pub fn Model.amend(edit self, number: Int, amendment: Amendment) {
 // Every rule that the event would break, if it came after `earlier`, in the rules' order.
 fn Model.broken_by(self, earlier: [Event], event: Event) -> List<Text> {
   var reasons = List<Text>()
-  if event.kind() is some(kind) and not @season.any(rule => rule.name == kind.written) {
+  if event.kind() is some(kind) and not @season.any(rule => rule.is_species(kind)) {
     reasons.push("the rules have no species '{kind.written}'")
   }
 
   for rule in @season {
+    name = rule.subject.name()
     for (low, high) in rule.slots {
       if event is :keep(fish) and rule.limits(fish) and 2 * low <= fish.halves <= 2 * high {
-        reasons.push("the slot protects {rule.name} from {low} to {high}")
+        reasons.push("the slot protects {name} from {low} to {high}")
       }
     }
 
     (today, cooler) = rule.counts(earlier + [event])
     if rule.daily is some(limit) and today > limit {
-      reasons.push("the daily limit for {rule.name} is {limit}")
+      reasons.push("the daily limit for {name} is {limit}")
     }
 
     if rule.possession is some(limit) and cooler > limit {
-      reasons.push("the possession limit for {rule.name} is {limit}")
+      reasons.push("the possession limit for {name} is {limit}")
     }
 
-    if event is :eat(kind, count) | :give(kind, count) and rule.name == kind.written {
+    if event is :eat(kind, count) | :give(kind, count) and rule.is_species(kind) {
       (_, held) = rule.counts(earlier)
-      if count > held { reasons.push("you have {held} {rule.name} in possession") }
+      if count > held { reasons.push("you have {held} {name} in possession") }
     }
 
     if event is :eat_one(fish)
-        and rule.name == fish.kind.written
+        and rule.is_species(fish.kind)
         and not cooler_after(earlier).has(fish) {
-      reasons.push("you have no {rule.name} of {halves_text(fish.halves)} in possession")
+      reasons.push("you have no {name} of {halves_text(fish.halves)} in possession")
     }
   }
 
@@ -260,10 +280,9 @@ fn Model.cooler(self) -> List<Text> {
   if cooler.is_empty() { return ["The cooler is empty."] }
   var lines: List<Text> = ["In the cooler"]
   for rule in @season {
-    lengths = lengths_of(rule.kinds[0], cooler).map(halves => halves_text(halves))
-    if rule.name == rule.kinds[0].written and not lengths.is_empty() {
-      lines.push("{rule.name}: {lengths.join(", ")}")
-    }
+    :species(kind) = rule.subject else continue
+    lengths = lengths_of(kind, cooler).map(halves => halves_text(halves))
+    if not lengths.is_empty() { lines.push("{kind.written}: {lengths.join(", ")}") }
   }
 
   lines
@@ -271,13 +290,16 @@ fn Model.cooler(self) -> List<Text> {
 
 // What remains under the rules for one kind, or under all of them.
 fn Model.rows(self, kind: Kind?) -> List<Text> {
-  @season.filter(rule => kind.map(one => rule.kinds.has(one)) else true).map(rule => @row(rule))
+  @season
+    .filter(rule => kind.map(one => rule.subject.covers(one)) else true)
+    .map(rule => @row(rule))
 }
 
 fn Model.row(self, rule: Regulation) -> Text {
   (today, cooler) = rule.counts(@trip)
-  row = "{rule.name} today {used(today, rule.daily)} possession {used(cooler, rule.possession)}"
-  if not rule.is_group and @may_keep(rule.kinds[0]) is some(more) {
+  name = rule.subject.name()
+  row = "{name} today {used(today, rule.daily)} possession {used(cooler, rule.possession)}"
+  if rule.subject is :species(kind) and @may_keep(kind) is some(more) {
     "{row} may keep {more}"
   } else {
     row

@@ -14,7 +14,7 @@ fn check_against(expected: Model) {
 }
 
 test "any trip is answered as the model says" (steps: List<Step>) {
-  check_against(model_after(tight_season, steps))
+  check_against(model_after(tight_season(), steps))
 }
 
 test "any trip in any season is answered as the model says" (
@@ -25,7 +25,7 @@ test "any trip in any season is answered as the model says" (
 }
 
 test "any trip under size limits is answered as the model says" (steps: List<Step>) {
-  check_against(model_after(sized_season, steps))
+  check_against(model_after(sized_season(), steps))
 }
 
 test "any trip under any size limits is answered as the model says" (
