@@ -1,9 +1,8 @@
 // A slow model of the spec, which shares no code with the program. It works out the answer to each
 // line by counting the whole trip again.
 
-// To find what may be kept, the model tries each of these lengths, in half inches, until it's over
-// this limit. So a season's slots and sizes have to end inside that range, and no limit may be
-// larger.
+// To find what may be kept, the model tries fish of each length in this range, in half inches. So a
+// season's slots and sizes have to end inside the range, and no limit may be above the largest.
 pub const shortest_halves = 21
 pub const longest_halves = 33
 pub const largest_limit = 4
