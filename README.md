@@ -1,15 +1,29 @@
 # Catch limit ledger
 
-Logs a fishing trip's catches, a line at a time, against daily, possession, aggregate and size
-limits and protected slots. It answers each entry with what remains, and refuses one that would
-break a rule.
+This is a terminal program that keeps an angler within the limits on a fishing trip of several days.
+You give it the season's rules, and then type each catch as a line. It answers with what remains for
+the day and in possession. If keeping a fish would break a limit, or the fish is in a protected
+slot, it refuses the line and says which rule.
 
 ## Running it
-Build it with `stet release -o out/catch-ledger`. Then name the season's rules, and a file for the
-trip. That's saved after each accepted line, so run the same command to carry on later.
+Build the program once, from this folder:
+
+    stet release -o out/catch-ledger
+
+Then run it with two files: the season's rules, and a file for the trip. The trip's file is created
+at the first entry and saved after every accepted line, so run the same command to carry on later.
+In this session, the lines that begin with `>` are the ones that you type.
 
     $ out/catch-ledger example-rules.txt trip.json
-    …
+    Day 1
+      walleye         today 0 of 4, 4 left  possession 0 of 8, 8 left    may keep 4
+      sauger          today 0 of 6, 6 left  possession 0 of 12, 12 left  may keep 6
+      walleye/sauger  today 0 of 6, 6 left  possession 0 of 12, 12 left
+      northern pike   today 0 of 3, 3 left  possession 0 of 3, 3 left    may keep 3
+      lake trout      today 0 of 2, 2 left  possession 0 of 4, 4 left    may keep 2
+      sturgeon        today 0 of 0, 0 left  possession 0, no limit       may keep 0
+      carp            today 0, no limit     possession 0, no limit
+    Type a catch, or 'help'.
     > walleye 17.5 kept
     Logged #1: walleye 17.5 kept
       walleye         today 1 of 4, 3 left  possession 1 of 8, 7 left    may keep 3
@@ -18,42 +32,78 @@ trip. That's saved after each accepted line, so run the same command to carry on
     Refused: the slot protects walleye from 19.5 to 28.
       walleye         today 1 of 4, 3 left  possession 1 of 8, 7 left    may keep 3
       walleye/sauger  today 1 of 6, 5 left  possession 1 of 12, 11 left
+    > ate 1 walleye
+    Logged #2: ate 1 walleye
+      walleye         today 1 of 4, 3 left  possession 0 of 8, 8 left    may keep 3
+      walleye/sauger  today 1 of 6, 5 left  possession 0 of 12, 12 left
+    > quit
 
-"May keep" is how many more you can keep today, under all of that species' limits together. A size
-limit is left out of it unless slots protect every length up to and including that size.
+"May keep" is how many more of that species you can keep today, under all of its limits together.
+Eating a fish or giving it away makes room in possession, but not in the day's bag.
 
+## What you can type
 | Type | To |
 |-|-|
 | `walleye 17.5 kept`, `lake trout 22 released` | log a catch |
 | `ate 1 walleye`, `gave 1 walleye` | take that many fish out of the cooler |
 | `ate walleye 29`, `gave walleye 29` | take out one fish of exactly that length |
 | `next day` | start a new day's bag, with the cooler carried over |
-| `fix 1 sauger 14 kept` | put another entry in place of #1. `fix 1` alone brings it back to edit |
-| `insert 3 walleye 17 kept` | put a forgotten entry just before #3. Later entries move down |
-| `delete 2` | take #2 out of the ledger. Later entries move up |
+| `fix 1 sauger 14 kept` | put another entry in place of #1 |
+| `fix 1` | bring #1 back, to edit it |
+| `insert 3 walleye 17 kept` | put a forgotten entry just before #3, and move the later ones down |
+| `delete 2` | take #2 out of the ledger, and move the later ones up |
 | `status` | see what remains under every rule |
 | `cooler` | see the length of every fish that you hold |
 | `ledger` | see the whole trip, in your pager |
-| `help`, `quit` or Ctrl-D | list these, or stop |
+| `help` | list these lines |
+| `quit` or Ctrl-D | stop |
 
 A count doesn't say which fish went, so it takes the shortest of that species that are in the cooler
 at that point of the trip. If it was another one, `fix` can name the fish instead, as in
 `fix 3 ate walleye 29`.
 
-Any entry can be inserted, even `next day`. It counts, and is checked, as if you'd typed it at that
-point, so a full bag today doesn't stop you from adding yesterday's fish. It's also refused if a
-later entry would then break a rule. The answer names that entry, so that you can correct it first.
-
 The Up key recalls earlier lines. A recalled catch is logged as a new fish, so use `fix` to change
-one that was accepted. Lines can also be piped in, and then the exit code is 1 if any was refused.
-It's 2 if the rules or the trip can't be read, the trip can't be saved, or an answer can't be
-printed. The last line may still have been logged, so look at the ledger before you repeat it.
+one that was accepted.
 
-The trip's name may be a symbolic link. If that leads to no file, as when its drive isn't plugged
-in, the program stops with exit code 2 and creates nothing. So start a new trip by its real name.
+You can insert any kind of entry, even `next day`. It counts, and is checked, as if you'd typed it
+at that point, so a full bag today doesn't stop you from adding yesterday's fish. A fix, an
+insertion or a deletion is refused if any entry would then break a rule, even on an earlier day. The
+answer names the first such entry.
 
-If the entries that a session last read or saved are no longer the beginning of the saved trip, its
-next answer that uses the trip begins with this line:
+## Writing the rules
+The rules file has a line for each species, each group of species and each size limit:
+
+    species walleye: daily 4, possession 8, slot 19.5-28
+    species sauger: daily 6, possession 12
+    group walleye/sauger = walleye + sauger: daily 6, possession 12
+    size walleye over 28: daily 1, possession 2
+    species carp: no limit  # a comment
+
+A limit that's left out doesn't apply. Lengths are in any one unit, with up to three decimals.
+Capitals don't matter, here or in what you type.
+
+A species may have several slots. A slot protects the fish at both of its ends, so if 20 and 24 are
+legal, write `slot 20.001-23.999`. A species may also be in several groups, which come after it.
+
+A size line limits the kept fish of a species or a group, from an earlier line, that are longer than
+its length. So in the example, a fish of exactly 28 doesn't count toward it. A species or a group
+may have several size lines. A fish counts toward each one that it exceeds, and toward all of its
+other limits, and slots still apply. "May keep" leaves a size limit out, unless slots protect every
+length up to and including that size.
+
+Check the file against the regulations, since the program can't tell most slips from what you meant.
+A slot that's left out protects nothing, and `species walleye, sauger` is one species with a comma
+in its name, which limits neither fish.
+
+## Rare cases and limits
+**Piped lines and exit codes.** You can pipe lines in, and then the exit code is 1 if any was
+refused. The exit code is 2 if the rules or the trip can't be read, the trip can't be saved, or an
+answer can't be printed. The last line may still have been logged, so look at the ledger before you
+repeat it.
+
+**Changes from outside a session.** Several sessions may share a trip. If the entries that a session
+last read or saved are no longer the beginning of the saved trip, its next answer that uses the trip
+begins with this line:
 
     Warning: earlier entries have changed outside this session. Check the ledger.
 
@@ -62,39 +112,32 @@ entry. Your line is still handled, on the trip as it's saved. The warning comes 
 change, and doesn't affect the exit code. Entries that were only added at the end never bring it.
 A change that's made between sessions goes unnoticed.
 
-## The rules file
-    species walleye: daily 4, possession 8, slot 19.5-28
-    species sauger: daily 6, possession 12
-    group walleye/sauger = walleye + sauger: daily 6, possession 12
-    size walleye over 28: daily 1, possession 2
-    species carp: no limit  # a comment
+**Editing the rules during a trip.** One set of rules covers the whole trip. If an earlier entry
+breaks the edited rules, the trip won't open until you correct that entry under the old ones. A
+session that's already open keeps the rules that it started with, so it can still accept a fish that
+the edited rules forbid.
 
-A limit that's left out doesn't apply. A species may have several slots, each of which includes both
-of its ends, and may be in several groups, which come after it. Lengths are in any one unit, with up
-to three decimals. Capitals don't matter, here or in what you type. In any name, even a saved one,
-’ and ‘ count as `'`, and are shown that way.
+**Links and folders.** The trip's name may be a symbolic link. If that leads to no file, as when its
+drive isn't plugged in, the program stops with exit code 2 and creates nothing. So start a new trip
+by its real name. A trip whose folder is missing, or is a broken link, shows day 1, and its first
+entry stops the program with exit code 2. A trip with two hard links becomes two trips at the first
+save.
 
-A size line limits the kept fish of a species or a group, from an earlier line, that are longer than
-its length, so a fish of exactly 28 doesn't count above. A name may have several. A fish counts
-toward each one that it exceeds, and toward all of its other limits, and slots still apply.
+**A forgotten fish that was also eaten.** A forgotten fish and the meal that it became can't be
+inserted in either order if possession has been full since. The way round is to fix a later catch to
+`released`, insert both, and fix it back.
 
-A species whose name ends with `over` and a length that a catch could have, as in
+**Terminals that don't use UTF-8.** The prompt drops a typed byte that isn't UTF-8, so on a Latin-1
+terminal `19½` is logged as 19.
+
+**Unusual names.** In any name, even a saved one, ’ and ‘ count as `'`, and are shown that way. A
+species whose name ends with `over` and a length that a catch could have, as in
 `species walleye over 28`, is a mistake, since `size` was meant. It stops the program even for a
-saved trip. A group may have such a name. Other slips can't be told from what's meant, so check the
-file against the regulations. A slot that's left out protects nothing, and `species walleye, sauger`
-is one species with a comma in its name, which limits neither fish.
-
-## Known limits
-- A forgotten fish and the meal that it became can't be inserted in either order if possession has
-  been full since. The way round is to fix a later catch to `released`, insert both, and fix it back.
-- A trip with two hard links becomes two trips at the first save.
-- The prompt drops a typed byte that isn't UTF-8, so on a Latin-1 terminal `19½` is logged as 19.
-- A trip whose folder is missing, or is a broken link, shows day 1, and its first entry stops the
-  program with exit code 2.
+saved trip. A group may have such a name.
 
 ## What's proved
 These hold for any rules and entries, however the trip has been changed or reopened. "The rules" are
-those that the session started with, since an open session doesn't notice an edit to their file.
+those that the session started with.
 
 **Every trip is lawful.**
 - At no point in the trip is a species, a group or a size over its daily or possession limit.
@@ -129,35 +172,46 @@ those that the session started with, since an open session doesn't notice an edi
 - Opening a saved trip notices exactly when the entries that the session remembers are no longer its
   beginning. Remembering what the session has saved, and printing the warning, are only tested.
 
-The compiler also checks that the program writes files only through the function that saves the trip.
-That doesn't cover what your pager does.
+The compiler also checks that the program writes files only through the function that saves the
+trip. That doesn't cover what your pager does.
 
 The proofs start after the text is read, and stop before an answer is worded or a file is touched.
-They're about calls that finish, so they don't rule out a crash. The claims are in src/ledger.stet,
-src/cooler.stet, src/trip_file.stet and src/main.stet, and in src/law.stet, which defines their
-terms.
+They're about calls that finish, so they don't rule out a crash.
 
-## What's checked at run time
-A saved trip is checked against the rules whenever it's read, which is for every line that uses it.
+A saved trip is also checked against the rules whenever it's read, which is for every line that
+uses it.
 
 ## What's only tested
-- **Reading the rules.** Drawn seasons, in various layouts, have to be read as written, and refused
-  if a bad term is put anywhere in them. A drawn size limit has to be in force or refused, whichever
-  word begins its line. Size lines also have examples, and the model's drawn seasons.
-- **Reading your lines, acting on them and wording the answers,** including which entry a typed
-  number means, the day's number, what's left of each limit, the cooler's list, and that the first
-  of several broken rules is named. A slow model (src/model.tests) gives the answer to every line of
-  drawn trips, in drawn seasons with overlapping groups, size limits, several slots and omitted
-  limits.
-- **Line endings.** Drawn lines, some with bad bytes, have to be answered and saved under any
-  endings as they are under LF, whether they're piped in at once or in pieces.
-- **Saving.** The tests cut the power during a save and just after an answer, spoil or remove the
-  file during a session, and run several sessions on one trip at once. They also try chains of
-  symbolic links, which lead to a trip or nowhere.
-- **Warning of changed entries.** Two open sessions take drawn turns, while earlier versions of the
-  file are put back. Each has to warn just when it should, and otherwise act as a new session does.
-- **Matching names,** in the rules, your lines and a saved trip, despite capitals, odd spaces, curly
-  apostrophes and invisible characters.
-- **The prompt and the pager,** on a simulated terminal. test/pager.sh also runs real commands as
-  the pager, which quit early, are missing, fail or are killed. It's skipped without GNU `env` and
-  util-linux's `script`. Scrolling in `less` itself has only been tried by hand.
+Some tests use drawn inputs, which are made up at random.
+
+- **Reading the rules is only tested.** Drawn seasons, in various layouts, have to be read as
+  written, and refused if a bad term is put anywhere in them. A drawn size limit has to be in force
+  or refused, whichever word begins its line.
+- **Reading your lines, acting on them and wording the answers are only tested.** That includes
+  which entry a typed number means, the day's number, what's left of each limit, the cooler's list,
+  and which of several broken rules is named. A slow model gives the answer to every line of drawn
+  trips, in drawn seasons with overlapping groups, size limits, several slots and omitted limits.
+- **Line endings are tested with drawn lines,** some with bad bytes. They have to be answered and
+  saved under any endings as they are under LF, whether they're piped in at once or in pieces.
+- **Saving is tested under faults.** The tests cut the power during a save and just after an answer,
+  spoil or remove the file during a session, and run several sessions on one trip at once. They also
+  try chains of symbolic links, which lead to a trip or nowhere.
+- **The warning is tested with two open sessions.** They take drawn turns, while earlier versions of
+  the file are put back. Each has to warn just when it should, and otherwise act as a new session
+  does.
+- **Names are tested in the rules, your lines and a saved trip.** They have to match despite
+  capitals, odd spaces, curly apostrophes and invisible characters.
+- **The prompt and the pager are tested on a simulated terminal.** test/pager.sh also runs real
+  commands as the pager, which quit early, are missing, fail or are killed. It's skipped without GNU
+  `env` and util-linux's `script`. Scrolling in `less` itself has only been tried by hand.
+
+## Working on it
+To check a change, run `stet prove --thorough` and then `stet test --thorough --scripts`. NOTES.md
+has the rules that must always hold, and the finer ones that this page leaves out.
+
+- src/session.stet answers a line. It reads it with command.stet, gets the trip from trip_file.stet,
+  asks ledger.stet to make the change, and has report.stet word the answer.
+- A claim about one call stands on that function. src/guarantees.stet has the rules about whole
+  trips, law.stet defines the terms that the claims use, and steps.stet has their lemmas.
+- src/end_to_end/ has the tests that run the whole program, with a file for each subject.
+  src/model.tests is the slow model, and drawn.tests draws its trips and seasons.
